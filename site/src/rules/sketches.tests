@@ -1,0 +1,38 @@
+// Tests draw a grid as a text for each core, in which "a" is program 0, "b" is program 1, and so
+// on. A dot is an idle tick.
+import ./grid { Grid, ProgramId, Span }
+
+pub fn grid_of(cores: [Str]) -> Grid {
+  var drawn = Grid(cores[0].size, cores.size)
+  for core, letters in cores {
+    for tick, letter in letters.bytes {
+      drawn.paint(core, Span { start: tick, length: 1 }, ProgramId.of(Int(letter) - 'a'))
+    }
+  }
+
+  drawn
+}
+
+pub fn sketch_of(drawn: Grid) -> List<Text> {
+  drawn.cores.map(owners => owners.map(letter_of).join(""))
+}
+
+fn letter_of(owner: ProgramId?) -> Text {
+  if owner is some(id) { "abcdefghijkl"[id..id + 1] } else { "." }
+}
+
+// Generated grids are small and have few programs, so that windows often meet, wrap and clash.
+pub type Few = Int where 0 <= it <= 2
+pub type Short = Int where 1 <= it <= 12
+pub data Dab { core: Few, start: Short, length: Short, program: Few }
+pub data Doodle { cycle: Short, dabs: List<Dab> }
+
+pub fn Doodle.grid(self) -> Grid {
+  var drawn = Grid(@cycle, 3)
+  for dab in @dabs {
+    span = Span { start: dab.start % @cycle, length: min(dab.length, @cycle) }
+    drawn.paint(dab.core, span, dab.program)
+  }
+
+  drawn
+}
