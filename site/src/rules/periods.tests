@@ -1,0 +1,26 @@
+// A "#" is a tick in which the program works.
+fn periods(sketch: Str, length: PeriodLength, budget: Budget) -> List<Period> {
+  periods_of(sketch.bytes.map(letter => letter == '#'), length, budget)
+}
+
+test "spare time in one period doesn't make up for another" {
+  expect periods("####...#", 4, 2) == [
+    Period { start: 0, granted: 4, run: Run { reads: 0, writes: 2 } },
+    Period { start: 4, granted: 1, run: none },
+  ]
+}
+
+test "a run can be spread over several windows, and ends when it has had its budget" {
+  expect periods(".#..##.#", 8, 3)[0].run == Run { reads: 1, writes: 6 }
+}
+
+test "a period that doesn't divide the cycle is followed into later cycles" {
+  // Three cycles are ##.#..|.###.#|...###|.#...#.
+  expect periods("##.#...#", 6, 3).map(period => period.granted) == [3, 4, 3, 2]
+}
+
+test "a period can be longer than the cycle" {
+  expect periods("#...", 8, 2)
+    == [Period { start: 0, granted: 2, run: Run { reads: 0, writes: 5 } }]
+  expect periods("#...", 6, 2).map(period => period.granted) == [2, 1]
+}
