@@ -30,6 +30,9 @@ pub fn periods_of(working: Working, length: PeriodLength, budget: Budget) -> Lis
     period.start == number * length
       and period.granted == ticks_worked(working, number * length, number * length + length)
       and (period.run is none) == (period.granted < budget)
+      and if period.run is some(run) {
+        period.start <= run.reads < run.writes <= period.start + length
+      }
   }
 
   count = repeats_to_align(length, working.size)

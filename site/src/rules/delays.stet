@@ -1,0 +1,146 @@
+// Follows a change at a sensor through a chain of programs, and finds its longest delay.
+//
+// A sensor may change at any instant of a tick. A program that reads as that tick begins has just
+// missed it, so the change is ready only from the next tick, but its delay counts from this one.
+// That way, rounding to whole ticks never makes a delay look shorter.
+import ./periods { Run, repeats_to_align }
+import ./rhythm { Rhythm, passing_repeats }
+
+// Every start is tried after each stroke of paint, so there has to be a limit on how many there
+// are.
+pub const max_starts = 20_000
+
+// `repeat` is how many ticks pass before the whole chain is as it was at tick 0.
+pub data Worst { start: Int, delay: Int, repeat: Int }
+
+pub spec fn arrival(chain: [Rhythm], steps: Int, ready: Int) -> Int {
+  require 0 <= steps <= chain.size and ready >= 0
+  decreases steps
+  claim result >= ready
+
+  if steps == 0 { ready } else { chain[steps - 1].passed_on(arrival(chain, steps - 1, ready)) }
+}
+
+pub spec fn delay_at(chain: [Rhythm], start: Int) -> Int {
+  require start >= 0
+
+  arrival(chain, chain.size, start + 1) - start
+}
+
+// The run of each program that carries a change made during the tick `start`.
+pub fn journey(chain: [Rhythm], start: Int) -> List<Run> {
+  require start >= 0
+  claim result.size == chain.size
+  claim every step, run in result {
+    run.reads >= arrival(chain, step, start + 1)
+      and run.writes == arrival(chain, step + 1, start + 1)
+  }
+
+  var runs = List<Run>(), ready = start + 1
+  for step, program in chain {
+    invariant runs.size == step and ready == arrival(chain, step, start + 1)
+    invariant every done, run in runs {
+      run.reads >= arrival(chain, done, start + 1)
+        and run.writes == arrival(chain, done + 1, start + 1)
+    }
+
+    run = program.next_run(ready)
+    ready = run.writes
+    runs.push(run)
+  }
+
+  runs
+}
+
+pub fn delay_from(chain: [Rhythm], start: Int) -> Int {
+  require start >= 0
+  claim result == delay_at(chain, start)
+
+  (journey(chain, start).last()?.writes else (start + 1)) - start
+}
+
+// Of starts that tie, this gives the earliest. It gives none if there are too many to try.
+pub fn worst_of(chain: [Rhythm]) -> Worst? {
+  claim if result is some(worst) {
+    0 <= worst.start < worst.repeat
+      and delay_at(chain, worst.start) == worst.delay
+      and every start in 0..worst.start { delay_at(chain, start) < worst.delay }
+  }
+
+  // No change, in any cycle to come, takes longer than is reported.
+  claim if result is some(worst) {
+    every start: Int {
+      if start >= 0 { delay_at(chain, start) <= worst.delay }
+    }
+  }
+
+  repeat = try common_repeat(chain)
+  var worst = Worst { start: 0, delay: delay_from(chain, 0), repeat }
+  for start in 1..repeat {
+    invariant worst.repeat == repeat and 0 <= worst.start < start
+    invariant delay_at(chain, worst.start) == worst.delay
+    invariant every tried in 0..start { delay_at(chain, tried) <= worst.delay }
+    invariant every tried in 0..worst.start { delay_at(chain, tried) < worst.delay }
+
+    delay = delay_from(chain, start)
+    if delay > worst.delay { worst = Worst { start, delay, repeat } }
+  }
+
+  prove every start: Int {
+    if start >= 0 { delay_at(chain, start) == delay_at(chain, start % repeat) }
+  } by {
+    delays_repeat(chain, repeat, start)
+  }
+
+  worst
+}
+
+fn common_repeat(chain: [Rhythm]) -> Int? {
+  claim if result is some(repeat) {
+    repeat >= 1 and every program in chain { repeat % program.repeat == 0 }
+  }
+
+  var repeat = 1
+  for step, program in chain {
+    invariant repeat >= 1 and every done in 0..step { repeat % chain[done].repeat == 0 }
+
+    times = repeats_to_align(repeat, program.repeat)
+    prove every done in 0..step { (times * repeat) % chain[done].repeat == 0 } by {
+      multiples_divide(repeat, chain[done].repeat, times)
+    }
+
+    repeat = times * repeat
+    if repeat > max_starts { return none }
+  }
+
+  repeat
+}
+
+proof fn multiples_divide(number: Int, divisor: Int, times: Int) {
+  require divisor >= 1 and number >= 0 and times >= 0 and number % divisor == 0
+  claim (times * number) % divisor == 0
+}
+
+proof fn delays_repeat(chain: [Rhythm], repeat: Int, start: Int) {
+  require start >= 0 and repeat >= 1 and every program in chain { repeat % program.repeat == 0 }
+  claim delay_at(chain, start) == delay_at(chain, start % repeat)
+
+  shift = (start / repeat) * repeat
+  prove every program in chain { shift % program.repeat == 0 } by {
+    multiples_divide(repeat, program.repeat, start / repeat)
+  }
+
+  arrivals_repeat(chain, chain.size, start % repeat + 1, shift)
+}
+
+proof fn arrivals_repeat(chain: [Rhythm], steps: Int, ready: Int, shift: Int) {
+  require 0 <= steps <= chain.size and ready >= 0 and shift >= 0
+  require every program in chain { shift % program.repeat == 0 }
+  decreases steps
+  claim arrival(chain, steps, ready + shift) == arrival(chain, steps, ready) + shift
+
+  if steps > 0 {
+    arrivals_repeat(chain, steps - 1, ready, shift)
+    passing_repeats(chain[steps - 1], arrival(chain, steps - 1, ready), shift)
+  }
+}

@@ -1,0 +1,69 @@
+// When a program reads and writes, for all time: a list of runs that repeats.
+import ./periods { Period, PeriodLength, Run }
+
+pub type Rhythm { pub readonly repeat: Int, pub readonly runs: List<Run> }
+  claim @runs.size >= 1
+  claim every run in @runs { 0 <= run.reads < run.writes <= @repeat }
+  claim every later in 0..@runs.size {
+    every earlier in 0..later { @runs[earlier].reads < @runs[later].reads }
+  }
+
+// Returns none if the program never completes a run.
+pub fn Rhythm.of(periods: [Period], length: PeriodLength) -> Rhythm? {
+  proved require every number, period in periods {
+    if period.run is some(run) {
+      number * length <= run.reads < run.writes <= number * length + length
+    }
+  }
+
+  claim (result is none) == every period in periods { period.run is none }
+
+  var runs = List<Run>()
+  for number, period in periods {
+    invariant runs.is_empty() == every done in 0..number { periods[done].run is none }
+    invariant every run in runs { 0 <= run.reads < run.writes <= number * length }
+    invariant every later in 0..runs.size {
+      every earlier in 0..later { runs[earlier].reads < runs[later].reads }
+    }
+
+    if period.run is some(run) { runs.push(run) }
+  }
+
+  if runs.is_empty() { return none }
+  Rhythm { repeat: periods.size * length, runs }
+}
+
+// When data that's ready at some moment has been passed on. It's taken by the first run that reads
+// at or after that moment, which may be in the next repeat.
+pub spec fn Rhythm.passed_on(self, ready: Int) -> Int {
+  require ready >= 0
+  claim result > ready
+
+  phase = ready % @repeat
+  match @runs.find_where(run => run.reads >= phase) {
+    some(index) => ready - phase + @runs[index].writes
+    none => ready - phase + @repeat + @runs[0].writes
+  }
+}
+
+pub fn Rhythm.next_run(self, ready: Int) -> Run {
+  require ready >= 0
+  claim result.writes == @passed_on(ready)
+
+  // Data is never read before it's there, and never waits for a whole repeat.
+  claim ready <= result.reads < result.writes and result.reads < ready + @repeat
+
+  phase = ready % @repeat
+  missed = @runs.partition_point(run => run.reads < phase)
+  is_too_late = missed == @runs.size
+  run = @runs[if is_too_late { 0 } else { missed }]
+  shift = ready - phase + if is_too_late { @repeat } else { 0 }
+  Run { reads: shift + run.reads, writes: shift + run.writes }
+}
+
+pub proof fn passing_repeats(rhythm: Rhythm, ready: Int, shift: Int) {
+  require ready >= 0 and shift >= 0 and shift % rhythm.repeat == 0
+  claim rhythm.passed_on(ready + shift) == rhythm.passed_on(ready) + shift
+
+  prove (ready + shift) % rhythm.repeat == ready % rhythm.repeat
+}
