@@ -1,0 +1,115 @@
+// The document that the engineer edits, which is also what's saved.
+import json { Json }
+import unicode
+import ./grid { CoreCount, Cycle, Grid, ProgramId, Span, max_programs }
+import ./periods { Budget, PeriodLength }
+import ./windows { SwitchCost }
+
+pub const max_chains = 8
+pub const max_steps = 8
+
+pub type Name = Text
+  where not it.is_blank() and it.char_count() <= 40, "A name has 1 to 40 letters."
+
+pub type Microseconds = Int where 1 <= it <= 1_000_000, "A tick lasts 1 to 1000000 µs."
+pub type Limit = Int where 1 <= it <= 100_000, "A limit is 1 to 100000 ticks."
+pub type Steps = List<ProgramId> where it.size <= max_steps
+
+pub data Program { key id: ProgramId, name: Name, period: PeriodLength, budget: Budget }
+pub data Chain { name: Name, limit: Limit, steps: Steps = [] }
+
+pub type Plan {
+  pub title: Name,
+  pub tick_length: Microseconds = 500,
+  pub switch_cost: SwitchCost = 1,
+  pub readonly grid: Grid,
+  pub readonly programs: List<Program> = [],
+  pub readonly chains: List<Chain> = [],
+}
+  // allow(slow-guard): There are only 12 ids, so a longer list soon fails.
+  claim every later in 0..@programs.size {
+    every earlier in 0..later { @programs[earlier].id != @programs[later].id }
+  }
+  // Only the plan's programs are checked, so nothing else may be painted or be in a chain.
+  // allow(slow-guard): A grid has at most 8 cores of 1000 ticks.
+  claim every owners in @grid.cores {
+    every owner in owners {
+      if owner is some(id) { is_listed(@programs, id) }
+    }
+  }
+  claim @chains.size <= max_chains
+  // allow(slow-guard): There are at most 8 chains of 8 steps.
+  claim every chain in @chains {
+    every id in chain.steps { is_listed(@programs, id) }
+  }
+
+pub Plan is Json
+
+pub fn is_listed(programs: [Program], id: ProgramId) -> Bool {
+  programs.any(program => program.id == id)
+}
+
+fn insist_on(programs: [Program], ids: [ProgramId]) {
+  if not ids.all(id => is_listed(programs, id)) { panic("no program has this id") }
+}
+
+pub fn Plan.new(title: Name, cycle: Cycle, core_count: CoreCount) -> Plan {
+  Plan { title, grid: Grid(cycle, core_count) }
+}
+
+pub fn Plan.name_of(self, id: ProgramId) -> Text {
+  @programs.first_where(program => program.id == id)?.name else panic("no program has this id")
+}
+
+pub fn Plan.resize(edit self, cycle: Cycle, core_count: CoreCount) {
+  @grid = @grid.resized(cycle, core_count)
+}
+
+pub fn Plan.paint(edit self, core: Int, span: Span, owner: ProgramId?) {
+  require 0 <= core < @grid.cores.size
+
+  if owner is some(id) { insist_on(@programs, [id]) }
+  @grid.paint(core, span, owner)
+}
+
+pub fn Plan.is_name_taken(self, name: Str, except: ProgramId) -> Bool {
+  @programs.any(it => it.id != except and unicode.name_key(it.name) == unicode.name_key(name))
+}
+
+// An id also chooses a color, so that of a removed program is used again.
+pub fn Plan.free_id(self) -> ProgramId? {
+  for id in 0..max_programs {
+    if not is_listed(@programs, id) { return id }
+  }
+
+  none
+}
+
+// Replaces the program that has this one's id, or adds it if there's none.
+pub fn Plan.put_program(edit self, program: Program) {
+  match @programs.find_where(it => it.id == program.id) {
+    some(index) => @programs[index] = program
+    none => @programs.push(program)
+  }
+}
+
+// Its windows go too, and so do its steps in the chains.
+pub fn Plan.remove_program(edit self, id: ProgramId) {
+  @grid = @grid.without(id)
+  @chains = @chains.map(chain => Chain { ..chain, steps: chain.steps.filter(step => step != id) })
+  @programs.retain(program => program.id != id)
+}
+
+pub fn Plan.add_chain(edit self, chain: Chain) {
+  require @chains.size < max_chains
+
+  insist_on(@programs, chain.steps)
+  @chains.push(chain)
+}
+
+pub fn Plan.put_chain(edit self, index: Int, chain: Chain) {
+  insist_on(@programs, chain.steps)
+  @chains[index] = chain
+}
+
+pub fn Plan.remove_chain(edit self, index: Int) { _ = @chains.remove(index) }

@@ -1,0 +1,23 @@
+import ./examples
+
+test "a removed program leaves no paint and no steps, and frees its id" {
+  var edited = examples.fly_by_wire()
+  expect edited.grid.painted_ticks() == 107 and edited.free_id() == 6
+  edited.remove_program(0)
+  expect edited.grid.painted_ticks() == 92 and edited.free_id() == 0
+  expect edited.chains[0].steps == [1, 2] and edited.chains[1].steps == [3, 4]
+}
+
+test "a name is taken whatever its case, but not by its own program" {
+  example = examples.fly_by_wire()
+  expect example.is_name_taken("SERVOS", 0) and not example.is_name_taken("SERVOS", 2)
+}
+
+test "a plan reads back from JSON, unless it has been damaged" {
+  text = json.encode(examples.hidden_faults())
+  expect json.try_decode<Plan>(text) == examples.hidden_faults()
+  expect json.try_decode<Plan>(text.replace(`"cycle":60`, `"cycle":61`)) is none
+  expect json.try_decode<Plan>(text.replace(`"id":5`, `"id":9`)) is none
+  expect json.try_decode<Plan>(text.replace(`"period":20`, `"period":0`)) is none
+  expect json.try_decode<Plan>(text.replace(`"steps":[0,`, `"steps":[7,`)) is none
+}
