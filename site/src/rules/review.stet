@@ -1,0 +1,144 @@
+// The verdicts on a plan. Every figure that the page shows comes from here.
+import ./clashes { clashes_of, is_among, is_on_two_cores }
+import ./delays { Worst, delay_at, worst_of }
+import ./grid { Grid, ProgramId, Span }
+import ./periods { Period, Working, periods_of, periods_repeat, ticks_worked }
+import ./plan { Chain, Plan, Program }
+import ./rhythm { Rhythm }
+import ./windows { SwitchCost, Window, windows_of, working_ticks, works_at }
+
+pub data ProgramReview {
+  program: Program,
+  working: Working,
+  periods: List<Period>,
+  rhythm: Rhythm?,
+  clashes: List<Span>,
+  passes: Bool,
+}
+
+// A chain is blocked by a program that never gets its budget, and so never passes anything on.
+pub type Delay = no_steps | blocked(by: ProgramId) | too_many_starts | found(Worst)
+
+pub data ChainReview {
+  chain: Chain,
+  rhythms: List<Rhythm> = [],
+  delay: Delay,
+  passes: Bool = false,
+}
+
+pub data Review { windows: List<Window>, programs: List<ProgramReview>, chains: List<ChainReview> }
+
+pub fn Review.of(plan: Plan) -> Review {
+  claim result.programs.size == plan.programs.size
+  claim every index, it in result.programs {
+    it.program == plan.programs[index] and is_right(it, plan.grid, plan.switch_cost)
+  }
+
+  // Whatever is painted on two cores at once is flagged at that tick, and fails.
+  claim every id: ProgramId {
+    every tick in 0..plan.grid.cycle {
+      if is_on_two_cores(plan.grid, id, tick) {
+        any it in result.programs {
+          it.program.id == id and is_among(it.clashes, tick) and not it.passes
+        }
+      }
+    }
+  }
+
+  programs = plan.programs.map(program => review_program(plan.grid, plan.switch_cost, program))
+  chains = plan.chains.map(chain => review_chain(chain, programs))
+  Review { windows: windows_of(plan.grid, plan.switch_cost), programs, chains }
+}
+
+spec fn granted_in(working: Working, program: Program, number: Int) -> Int {
+  ticks_worked(working, number * program.period, number * program.period + program.period)
+}
+
+spec fn always_gets_budget(working: Working, program: Program) -> Bool {
+  every number: Int {
+    if number >= 0 { granted_in(working, program, number) >= program.budget }
+  }
+}
+
+// A program passes just if it gets its budget in every period, and is never on two cores at once.
+spec fn is_right(review: ProgramReview, grid: Grid, cost: SwitchCost) -> Bool {
+  id = review.program.id
+  is_alone = every tick in 0..grid.cycle { not is_on_two_cores(grid, id, tick) }
+  review.working.size == grid.cycle
+    and every tick in 0..grid.cycle { review.working[tick] == works_at(grid, cost, id, tick) }
+    and every tick in 0..grid.cycle {
+      is_among(review.clashes, tick) == is_on_two_cores(grid, id, tick)
+    }
+    and review.passes == (is_alone and always_gets_budget(review.working, review.program))
+}
+
+fn review_program(grid: Grid, cost: SwitchCost, program: Program) -> ProgramReview {
+  claim result.program == program and is_right(result, grid, cost)
+
+  working = working_ticks(grid, cost, program.id)
+  periods = periods_of(working, program.period, program.budget)
+  clashes = clashes_of(grid, program.id)
+  passes = is_served(periods, program.budget) and clashes.is_empty()
+  proof listed_periods_decide(working, program, periods)
+  prove if clashes.first() is some(clash) { is_on_two_cores(grid, program.id, clash.start) }
+
+  ProgramReview {
+    program,
+    working,
+    rhythm: Rhythm.of(periods, program.period),
+    periods,
+    clashes,
+    passes,
+  }
+}
+
+fn is_served(periods: [Period], budget: Int) -> Bool {
+  periods.all(period => period.granted >= budget)
+}
+
+proof fn listed_periods_decide(working: Working, program: Program, periods: [Period]) {
+  require 1 <= periods.size <= working.size and (periods.size * program.period) % working.size == 0
+  require every number, period in periods { period.granted == granted_in(working, program, number) }
+  claim is_served(periods, program.budget) == always_gets_budget(working, program)
+
+  prove every number: Int {
+    if number >= 0 {
+      granted_in(working, program, number) == periods[number % periods.size].granted
+    }
+  } by {
+    periods_repeat(working, program.period, periods.size, number)
+  }
+}
+
+// The first of the periods that grant the least.
+pub fn ProgramReview.leanest(self) -> Period {
+  @periods.min_by(period => period.granted) else panic("there's always a period")
+}
+
+pub fn review_for(programs: [ProgramReview], id: ProgramId) -> read ProgramReview {
+  programs.first_where(it => it.program.id == id) else panic("no program has this id")
+}
+
+// A delay can't be relied on while one of its programs fails, so the chain then fails too.
+fn review_chain(chain: Chain, programs: [ProgramReview]) -> ChainReview {
+  claim if result.passes {
+    result.rhythms.size == chain.steps.size and every start: Int {
+      if start >= 0 { delay_at(result.rhythms, start) <= chain.limit }
+    }
+  }
+
+  claim if result.passes {
+    every id in chain.steps { review_for(programs, id).passes }
+  }
+
+  if chain.steps.is_empty() { return ChainReview { chain, delay: :no_steps } }
+  var rhythms = List<Rhythm>()
+  for id in chain.steps {
+    step = review_for(programs, id).rhythm else return ChainReview { chain, delay: :blocked(id) }
+    rhythms.push(step)
+  }
+
+  worst = worst_of(rhythms) else return ChainReview { chain, delay: :too_many_starts }
+  passes = worst.delay <= chain.limit and chain.steps.all(id => review_for(programs, id).passes)
+  ChainReview { chain, rhythms, delay: :found(worst), passes }
+}
