@@ -1,0 +1,44 @@
+.core {
+  position: relative;
+  height: 3.5rem;
+  margin-bottom: 4px;
+  background-color: var(--lane);
+  background-image: linear-gradient(to right, var(--hairline) 1px, transparent 1px);
+}
+
+.window {
+  display: flex;
+  margin-block: 4px;
+  overflow: hidden;
+  border-radius: 5px;
+  background: var(--paint);
+  box-shadow: inset 0 0 0 1px #111c2e55;
+  color: var(--ink-on-paint);
+}
+
+/* A window that crosses the end of the cycle has a point there, and a notch where it goes on. */
+.goes-on { clip-path: polygon(0 0, calc(100% - 6px) 0, 100% 50%, calc(100% - 6px) 100%, 0 100%) }
+.went-on { clip-path: polygon(0 0, 100% 0, 100% 100%, 0 100%, min(6px, 50%) 50%); border-radius: 0 5px 5px 0 }
+.went-on .name { padding-left: 8px }
+
+.name {
+  align-self: center;
+  padding-left: 4px;
+  overflow: hidden;
+  font-size: 0.72rem;
+  font-weight: 600;
+  text-overflow: ellipsis;
+  white-space: nowrap;
+}
+
+.switching {
+  flex: none;
+  background: repeating-linear-gradient(135deg, #111c2e70 0 1.5px, #111c2e14 1.5px 5px);
+}
+
+.clash { border-block: 4px solid #e0242f; background: #e0242f80 }
+
+.legend, .legend span { display: flex; align-items: center; gap: 0.35rem }
+.legend { gap: 1rem }
+.legend i { width: 0.9rem; height: 0.9rem; border-block-width: 2px }
+.legend .switching { background-color: #d5dbe6 }

@@ -1,0 +1,3 @@
+.scroller { overflow-x: auto; isolation: isolate }
+.board { user-select: none }
+.board h3.hint { position: sticky; left: 0; width: fit-content; margin-block: 0.6rem 0.25rem; font-weight: 400 }

@@ -1,0 +1,31 @@
+// The cycle: its cores, and under them each program's periods.
+import ../rules/words
+import ../state/shown
+import ./core_lane { CoreLane, Legend }
+import ./lanes { Ruler, Scale }
+import ./period_lane { PeriodLane }
+
+pub view Timetable() {
+  live cycle = shown.plan.grid.cycle
+  live scale = Scale { to: @cycle }
+
+  <section id="timetable" class="panel">
+    <header>
+      <h2>"Timetable"</h2>
+      <p class="hint">"Repeats every {words.milliseconds(@cycle, shown.plan.tick_length)} ms"</p>
+      <div class="end"><Legend/></div>
+    </header>
+    <div class="scroller">
+      <div class="board">
+        <Ruler scale={@scale}/>
+        for core in 0..shown.plan.grid.cores.size { <CoreLane core={core} scale={@scale}/> }
+        if not shown.plan.programs.is_empty() {
+          <h3 class="hint">"Working ticks in each period: granted / needed"</h3>
+        }
+        for verdict in shown.verdicts.programs key verdict.program.id {
+          <PeriodLane verdict={verdict} scale={@scale}/>
+        }
+      </div>
+    </div>
+  </section>
+}
