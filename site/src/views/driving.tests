@@ -13,3 +13,27 @@ pub fn extents(tab: BrowserTab, track: Str, bars: Str, ticks: Int = 60) -> List<
 fn nearest(share: F64, ticks: Int) -> Int {
   (share * F64(ticks)).round().to_int() else panic("not a number")
 }
+
+// Where a tick of one of two cores is on the easel. Cores count from 1, as they do on the page.
+pub fn spot(tab: BrowserTab, core: Int, tick: Int) -> (F64, F64) {
+  easel = tab.bounding_box(css("#easel"))
+  ((F64(tick) + 0.5) / 60.0 * easel.width, (F64(core) - 0.5) / 2.0 * easel.height)
+}
+
+pub fn point(tab: BrowserTab, core: Int, tick: Int) {
+  (x, y) = spot(tab, core, tick)
+  tab.point_at(css("#easel"), x, y)
+}
+
+pub fn begin_drag(tab: BrowserTab, core: Int, from: Int, to: Int) {
+  point(tab, core, from)
+  tab.pointer_down()
+  point(tab, core, to)
+}
+
+pub fn drag(tab: BrowserTab, core: Int, from: Int, to: Int) {
+  begin_drag(tab, core, from, to)
+  tab.pointer_up()
+}
+
+pub fn idle(tab: BrowserTab) -> List<Text> { tab.texts(css(".idle")) }

@@ -11,7 +11,7 @@ test "each window is drawn at its ticks, with its switch, even across the end of
     == [(4, 16), (16, 25), (26, 33), (34, 46), (46, 53), (57, 60), (0, 3)]
   expect extents(tab, "#core-2", ".goes-on .switching") == [(57, 58)]
   expect tab.texts(css(".idle")) == ["6 idle", "7 idle"]
-  expect tab.is_visible("Repeats every 30 ms")
+  expect tab.has_text(css("#timetable header"), "Repeats every 30 ms.")
 }
 
 test "each period shows what it grants, and a short one is marked" {

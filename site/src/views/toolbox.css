@@ -1,0 +1,8 @@
+.toolbox { display: flex; flex-wrap: wrap; gap: 0.4rem }
+
+button[aria-pressed="true"] {
+  border-color: var(--foreground);
+  background: var(--paint, #d5dbe6);
+  box-shadow: 0 0 0 1px var(--foreground);
+  color: var(--ink-on-paint);
+}
