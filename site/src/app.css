@@ -1,4 +1,15 @@
 /* This is the width of the headings at the left of every timeline. */
-.app { --gutter: 6.25rem }
+.app { --gutter: 5.75rem }
 
+main, aside { display: grid; grid-template-columns: minmax(0, 1fr); align-items: start; gap: 1rem }
 main { max-width: 110rem; margin-inline: auto; padding: 1rem }
+
+@media (width >= 62rem) {
+  main { grid-template-columns: 19.5rem minmax(0, 1fr); grid-template-rows: auto auto auto 1fr }
+  aside { grid-area: 1 / 1 / -1 }
+}
+
+@media (width < 40rem) {
+  .app { --gutter: 4.5rem }
+  main { padding: 0.5rem }
+}

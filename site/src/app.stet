@@ -1,9 +1,13 @@
+import widgets/toasts
+import ./views/setup { Computer, Programs }
 import ./views/timetable { Timetable }
 
 view Page() {
   <div class="app">
     <main>
-      <div class="results"><Timetable/></div>
+      <Timetable/>
+      <aside><Programs/><Computer/></aside>
     </main>
+    <toasts.ToastList/>
   </div>
 }

@@ -34,6 +34,8 @@ pub fn Grid.new(cycle: Cycle, core_count: CoreCount) -> Grid {
   Grid { cycle, cores: List.filled(core_count, idle) }
 }
 
+pub fn Grid.core_count(self) -> CoreCount { @cores.size }
+
 // Nobody owns a tick that's idle, or one that's outside the grid.
 pub fn Grid.owner(self, core: Int, tick: Int) -> ProgramId? {
   if 0 <= core < @cores.size and 0 <= tick < @cycle { @cores[core][tick] } else { none }

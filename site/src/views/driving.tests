@@ -37,3 +37,12 @@ pub fn drag(tab: BrowserTab, core: Int, from: Int, to: Int) {
 }
 
 pub fn idle(tab: BrowserTab) -> List<Text> { tab.texts(css(".idle")) }
+
+pub fn enter(tab: BrowserTab, field: Str, text: Str) {
+  tab.type(field, text)
+  tab.press("enter")
+}
+
+pub fn periods(tab: BrowserTab, program: Int) -> Text {
+  tab.texts(css(".periods[data-program='{program}']")).join("")
+}

@@ -1,0 +1,46 @@
+// The changes that are made by fields and buttons, and what the page says about them.
+import widgets/toasts
+import ../rules/grid { CoreCount, Cycle }
+import ../rules/plan { Name, Program }
+import ./document
+import ./painting
+
+pub fn resize(cycle: Cycle, core_count: CoreCount) {
+  before = document.saved.grid.painted_ticks()
+  document.change(it => it.resize(cycle, core_count))
+  lost = before - document.saved.grid.painted_ticks()
+  if lost > 0 {
+    toasts.show("That cut off {lost.with_noun("painted tick", "painted ticks")}. You can undo it.")
+  }
+}
+
+pub fn add_program() {
+  id = document.saved.free_id() else return
+  var number = document.saved.programs.size + 1
+  while document.saved.is_name_taken("Program {number}", id) { number += 1 }
+  period = document.saved.grid.cycle
+  program = Program { id, name: "Program {number}", period, budget: period.ceil_div(20) }
+  document.change(it => it.put_program(program))
+  painting.choose(:brush(id))
+  Window.focus("program-name-{id}")
+}
+
+pub fn rename_program(program: Program, name: Name) {
+  if document.saved.is_name_taken(name, program.id) {
+    toasts.show("There's already a program called {name}.")
+  } else {
+    document.change(it => it.put_program(Program { ..program, name }))
+  }
+}
+
+pub fn remove_program(program: Program) {
+  chain_count = document.saved.chains.count(chain => chain.steps.has(program.id))
+  document.change(it => it.remove_program(program.id))
+  effect = if chain_count == 0 {
+    ""
+  } else {
+    ", which shortens {chain_count.with_noun("chain", "chains")}"
+  }
+
+  toasts.show("Removed {program.name}{effect}. You can undo it.")
+}

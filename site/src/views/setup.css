@@ -1,0 +1,13 @@
+.pairs { display: grid; grid-template-columns: 1fr 1fr; gap: 0.7rem }
+.pairs label { font-size: 0.8rem }
+.programs { display: grid; gap: 0.35rem }
+
+.program {
+  display: grid;
+  grid-template-columns: 0.9rem minmax(0, 1fr) 3.1rem 3.1rem 1.5rem;
+  align-items: center;
+  gap: 0.3rem;
+}
+
+input { width: 100%; min-width: 0; padding-inline: 0.4rem }
+input:invalid { border-color: var(--fault); background: var(--fault-wash) }

@@ -1,0 +1,72 @@
+import test_tabs { css, open_tab }
+import ./driving { drag, enter, extents, idle, periods }
+
+with test_tabs
+
+test "a dearer switch comes off every window" {
+  tab = open_tab("/")
+  enter(tab, "Ticks to switch", "2")
+  expect periods(tab, 2) == "Servos 3 / 3 3 / 3 3 / 3" and periods(tab, 5) == "Health 9 / 10"
+}
+
+test "a period that drifts is shown in the cycle where it's leanest" {
+  tab = open_tab("/")
+  enter(tab, "Period of Health", "40")
+  enter(tab, "Budget of Health", "6")
+
+  // Health works at 58 to 2 and at 27 to 32, so its periods from 0, 40 and 80 grant 9, 5 and 8.
+  expect periods(tab, 5) == "Health cycle 1 of 2 9 / 6 5 / 6"
+
+  // Displays works at 17 to 24 and at 47 to 52. Its periods grant 8, 14, 6 and 14.
+  enter(tab, "Period of Displays", "45")
+  expect periods(tab, 4) == "Displays cycle 2 of 3 14 / 8 6 / 8"
+  expect extents(tab, ".periods[data-program='4'] .track", ".period") == [(0, 30), (30, 60)]
+}
+
+test "an entry that makes no sense changes nothing" {
+  tab = open_tab("/")
+  for text in ["0", "", "2.5", "1001", "soon"] {
+    tab.type("Budget of Health", text)
+    tab.press("tab")
+    expect periods(tab, 5) == "Health 11 / 10" and tab.value("Budget of Health") == "10"
+  }
+
+  for name in [" ", "servos"] {
+    tab.type("Name of Health", name)
+    tab.press("tab")
+    expect tab.value("Name of Health") == "Health"
+  }
+
+  expect tab.is_visible("There's already a program called servos.")
+}
+
+test "a new program is ready to name and to paint" {
+  tab = open_tab("/")
+  tab.click("Add a program")
+  expect tab.is_focused("Name of Program 7")
+  tab.type("Name of Program 7", "Radio")
+  drag(tab, 2, 53, 56)
+  expect periods(tab, 6) == "Radio 3 / 3"
+}
+
+test "there can be twelve programs" {
+  tab = open_tab("/")
+  for _ in 0..6 { tab.click("Add a program") }
+  expect tab.is_disabled("Add a program")
+}
+
+test "removing the program that's on the brush puts the brush down" {
+  tab = open_tab("/")
+  tab.click("Remove Air data")
+  expect tab.is_visible("Removed Air data, which shortens 2 chains. You can undo it.")
+  drag(tab, 1, 0, 4)
+  expect idle(tab) == ["21 idle", "7 idle"]
+}
+
+test "shrinking the computer says what it cuts off" {
+  tab = open_tab("/")
+  enter(tab, "Ticks in a cycle", "55")
+  expect tab.is_visible("That cut off 6 painted ticks. You can undo it.")
+  enter(tab, "Cores", "3")
+  expect idle(tab) == ["4 idle", "5 idle", "55 idle"]
+}
