@@ -13,7 +13,7 @@
   --hairline: light-dark(#16233a14, #ffffff12);
 }
 
-body { background: light-dark(#eceff5, #0b0f16) }
+html, body { background: light-dark(#eceff5, #0b0f16) }
 
 /* Each program has a hue, chosen by its id. Red is kept for faults. */
 [data-program] {

@@ -1,6 +1,8 @@
 // One program's periods, each with the ticks that it's granted out of those that it needs.
+import ../rules/grid { ProgramId }
 import ../rules/layout
 import ../rules/review { ProgramReview }
+import ../state/shown
 import ./lanes { Bar, Lane, Scale }
 
 pub view PeriodLane(verdict: ProgramReview, scale: Scale) {
@@ -20,12 +22,19 @@ pub view PeriodLane(verdict: ProgramReview, scale: Scale) {
         class="period"
         class.short={box.granted < @budget}
       >
-        <span
-          class="fill"
-          style.width="{Scale { to: @budget }.percent(min(box.granted, @budget))}%"
-        ></span>
         <span class="figure">"{box.granted} / {@budget}"</span>
       </Bar>
     }
+    <WorkingTicks program={verdict.program.id} scale={scale}/>
   </Lane>
+}
+
+// Underlines the ticks that the figures count.
+view WorkingTicks(program: ProgramId, scale: Scale) {
+  for window in shown.verdicts.windows key (window.core, window.span.start) {
+    if window.program != program { continue }
+    for piece in layout.pieces_of(window, shown.plan.grid.cycle) key piece.from {
+      <Bar scale={scale} from={piece.from + piece.switching} to={piece.to} class="working"/>
+    }
+  }
 }

@@ -26,4 +26,6 @@ test "each period shows what it grants, and a short one is marked" {
   ]
   expect tab.texts(css(".period.short")) == ["6 / 8"]
   expect extents(tab, ".periods[data-program='4'] .track", ".short") == [(30, 60)]
+  expect extents(tab, ".periods[data-program='5'] .track", ".working")
+    == [(27, 33), (58, 60), (0, 3)]
 }
