@@ -7,6 +7,11 @@ pub fn tick_range(start: Int, length: Int) -> Text {
   if length == 1 { "tick {start}" } else { "ticks {start}–{start + length - 1}" }
 }
 
+// The cycle is left out if it's the first.
+pub fn moment(at: Int, cycle: Int) -> Text {
+  if at < cycle { "tick {at}" } else { "tick {at % cycle} of cycle {at / cycle + 1}" }
+}
+
 // This is exact, and has no more decimal places than it needs.
 pub fn milliseconds(count: Int, tick_length: Int) -> Text {
   micros = count * tick_length

@@ -1,4 +1,5 @@
 // What the views draw: the plan as it will be when the stroke ends, and the verdicts on that.
+import ../rules/findings { findings_of }
 import ../rules/review { Review }
 import ./document
 import ./painting
@@ -10,3 +11,4 @@ pub live plan = {
 }
 
 pub live verdicts = Review.of(@plan)
+pub live faults = findings_of(@plan, @verdicts)

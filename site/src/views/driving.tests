@@ -46,3 +46,5 @@ pub fn enter(tab: BrowserTab, field: Str, text: Str) {
 pub fn periods(tab: BrowserTab, program: Int) -> Text {
   tab.texts(css(".periods[data-program='{program}']")).join("")
 }
+
+pub fn problems(tab: BrowserTab) -> List<Text> { tab.texts(css("#problems .fault p")) }

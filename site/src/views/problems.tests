@@ -1,0 +1,49 @@
+import test_tabs { open_tab }
+import ./driving { drag, enter, problems }
+
+with test_tabs
+
+test "painting the two missing ticks mends both of the first example's problems" {
+  tab = open_tab("/")
+  expect problems(tab) == [
+    "Displays is 2 ticks short in the period from tick 30.",
+    "Altitude to screen can take 84 ticks, which is 4 over its limit.",
+  ]
+  tab.click("Paint Displays")
+  drag(tab, 2, 53, 54)
+  expect problems(tab) == [] and tab.screen().contains("Every program gets its budget")
+}
+
+test "a clash fails a program that has its budget, and the chain that relies on it" {
+  tab = open_tab("/")
+  tab.click("Paint Servos")
+  drag(tab, 2, 33, 33)
+  drag(tab, 2, 54, 56)
+  expect problems(tab)[0] == "Servos is on two cores at once, at tick 33, ticks 54–56."
+  expect problems(tab)[2]
+    == "Gust to elevator is within its limit, but relies on Servos, which fails."
+}
+
+test "a short period is found in a later cycle" {
+  tab = open_tab("/")
+  enter(tab, "Period of Displays", "45")
+  expect problems(tab)[0] == "Displays is 2 ticks short in the period from tick 30 of cycle 2."
+}
+
+test "a program that never gets its budget blocks its chain" {
+  tab = open_tab("/")
+  enter(tab, "Budget of Displays", "9")
+  expect problems(tab) == [
+    "Displays is 3 ticks short in the period from tick 30. In all, 2 of its 2 periods are short.",
+    "Altitude to screen never reaches its output, since Displays never gets its budget.",
+  ]
+}
+
+test "a chain that can't be checked doesn't pass" {
+  tab = open_tab("/")
+  enter(tab, "Period of Navigation", "61")
+  enter(tab, "Period of Displays", "67")
+  expect problems(tab) == [
+    "Altitude to screen takes too long to repeat to be checked. Try periods that divide the cycle.",
+  ]
+}
