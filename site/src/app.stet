@@ -1,13 +1,20 @@
 import widgets/toasts
+import widgets/tooltips
+import ./state/commands
+import ./views/help { Help }
 import ./views/setup { Computer, Programs }
 import ./views/timetable { Timetable }
+import ./views/top_bar { TopBar }
 
 view Page() {
-  <div class="app">
+  <div class="app" on.keydown={commands.press(event)}>
+    <TopBar/>
     <main>
       <Timetable/>
       <aside><Programs/><Computer/></aside>
     </main>
+    if commands.shows_help { <Help/> }
     <toasts.ToastList/>
+    <tooltips.Tooltips/>
   </div>
 }

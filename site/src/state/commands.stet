@@ -1,0 +1,42 @@
+// The keyboard shortcuts.
+import widgets/shortcuts { Command }
+import ../rules/strokes { Tool }
+import ./document
+import ./painting
+
+pub type Action = undo | redo | pick(Tool) | help
+
+pub var shows_help = false
+var listener = shortcuts.Listener()
+
+pub live available = {
+  var all: List<Command<Action>> = [
+    Command { id: Action.undo, label: "Undo", keys: "mod+z" },
+    Command { id: Action.redo, label: "Redo", keys: "mod+shift+z" },
+    Command { id: Action.pick(:eraser), label: "Erase", keys: "e" },
+    Command { id: Action.pick(:mover), label: "Move a window", keys: "m" },
+    Command { id: Action.help, label: "How it counts", keys: "?" },
+  ]
+  for index, program in document.saved.programs {
+    if index >= 9 { break }
+    all.push(Command { id: Action.pick(:brush(program.id)), label: "Paint {program.name}", keys: "{index + 1}" })
+  }
+
+  all
+}
+
+pub fn press(event: KeyEvent) {
+  if @listener.press(event, @available) is some(chosen) { run(chosen) }
+}
+
+pub fn run(chosen: Action) {
+  match chosen {
+    // A stroke that's under way is the latest change, so it's the one that Undo takes back.
+    :undo => if painting.stroke is none { document.undo_step() } else { painting.cancel() }
+    :redo => document.redo_step()
+    :pick(tool) => painting.choose(tool)
+    :help => @shows_help = true
+  }
+}
+
+pub fn close_help() { @shows_help = false }

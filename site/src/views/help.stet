@@ -1,0 +1,46 @@
+// Explains the computer that the page assumes, since every figure depends on it.
+import widgets/dialog
+import widgets/shortcuts
+import ../state/commands
+
+pub view Help() {
+  <dialog.Dialog class="help" aria-label="How it counts" on.close={commands.close_help()}>
+    <header class="row">
+      <h2>"How it counts"</h2>
+      <button class="end" on.click={commands.close_help()}>"Close"</button>
+    </header>
+    <div class="parts">
+      <div class="stack"><Assumptions/></div>
+      <div class="stack">
+        <shortcuts.Sheet commands={commands.available}/>
+        <p class="hint">
+          "On the cores, the arrows move the cursor, by ten ticks with Shift. "
+          "Space begins and ends a stroke, and Escape calls it off."
+        </p>
+      </div>
+    </div>
+  </dialog.Dialog>
+}
+
+view Assumptions() {
+  <p>
+    <strong>"Switching. "</strong>
+    "Each window loses its first ticks to the switch, even after an idle gap. A window that "
+    "crosses the end of the cycle pays once, and a program with a core to itself never pays."
+  </p>
+  <p>
+    <strong>"Budgets. "</strong>
+    "Periods follow one another from tick 0, and each has to grant the whole budget. If they "
+    "don't divide the cycle, they're followed until they line up with it again."
+  </p>
+  <p>
+    <strong>"Two cores. "</strong>
+    "A program that's on two cores in the same tick fails, even if it's only being switched in."
+  </p>
+  <p>
+    <strong>"Delays. "</strong>
+    "In each period, a program reads its input as its first working tick begins, and writes once "
+    "it has had its budget. In a short period it writes nothing. A delay runs from the start of "
+    "the tick in which the sensor changes, so a change just after a read counts in full."
+  </p>
+}
