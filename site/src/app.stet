@@ -1,7 +1,9 @@
 import widgets/toasts
 import widgets/tooltips
 import ./state/commands
+import ./views/chains { Chains }
 import ./views/help { Help }
+import ./views/problems { Problems }
 import ./views/setup { Computer, Programs }
 import ./views/timetable { Timetable }
 import ./views/top_bar { TopBar }
@@ -11,7 +13,8 @@ view Page() {
     <TopBar/>
     <main>
       <Timetable/>
-      <aside><Programs/><Computer/></aside>
+      <aside><Programs/><Computer/><Problems/></aside>
+      <Chains/>
     </main>
     if commands.shows_help { <Help/> }
     <toasts.ToastList/>

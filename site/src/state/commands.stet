@@ -19,7 +19,11 @@ pub live available = {
   ]
   for index, program in document.saved.programs {
     if index >= 9 { break }
-    all.push(Command { id: Action.pick(:brush(program.id)), label: "Paint {program.name}", keys: "{index + 1}" })
+    all.push(Command {
+      id: Action.pick(:brush(program.id)),
+      label: "Paint {program.name}",
+      keys: "{index + 1}",
+    })
   }
 
   all

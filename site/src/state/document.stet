@@ -20,8 +20,10 @@ pub var revision = 0
 pub fn change(make_change: fn(edit Plan)) {
   @store.read_again()
   var edited = copy @saved
-  @history.change(edit edited, make_change)
-  if edited != @saved { keep(edited) }
+  make_change(edit edited)
+  if edited == @saved { return }
+  @history.record(@saved)
+  keep(edited)
 }
 
 pub fn undo_step() {

@@ -3,19 +3,22 @@ import icons { Icon }
 import ../state/shown
 
 pub view Problems() {
-  <ul id="problems" aria-label="Problems" tabindex="-1">
-    for finding in shown.faults key finding.subject {
-      <li class="fault"><Icon name={icons.triangle_alert}/><p>{finding.text}</p></li>
-    }
-    if shown.plan.programs.is_empty() {
-      <li><Icon name={icons.info}/><p>"Add a program, and then paint its time on a core."</p></li>
-    } else if shown.faults.is_empty() {
-      <li class="good">
-        <Icon name={icons.circle_check}/>
-        <p>
-          "Every program gets its budget in every period, none is on two cores at once, and no chain is over its limit."
-        </p>
-      </li>
-    }
-  </ul>
+  <section id="checks" class="panel">
+    <h2>"Checks"</h2>
+    <ul id="problems" aria-label="Problems" tabindex="-1">
+      for finding in shown.faults key finding.subject {
+        <li class="fault"><Icon name={icons.triangle_alert}/><p>{finding.text}</p></li>
+      }
+      if shown.plan.programs.is_empty() {
+        <li><Icon name={icons.info}/><p>"Add a program, and then paint its time on a core."</p></li>
+      } else if shown.faults.is_empty() {
+        <li class="good">
+          <Icon name={icons.circle_check}/>
+          <p>
+            "Every program gets its budget in every period, none is on two cores at once, and no chain is over its limit."
+          </p>
+        </li>
+      }
+    </ul>
+  </section>
 }

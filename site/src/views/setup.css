@@ -1,5 +1,6 @@
-.pairs { display: grid; grid-template-columns: 1fr 1fr; gap: 0.7rem }
-.pairs label { font-size: 0.8rem }
+.settings { display: grid; grid-template-columns: 5fr 6fr 4fr 5fr; align-items: end; gap: 0.4rem }
+.settings label { color: var(--muted-foreground); font-size: 0.8rem; line-height: 1.2 }
+.settings input { font-size: 1rem }
 .programs { display: grid; gap: 0.35rem }
 
 .program {

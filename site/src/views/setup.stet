@@ -9,7 +9,7 @@ pub view Computer() {
 
   <section class="panel">
     <h2>"Computer"</h2>
-    <div class="pairs">
+    <div class="settings">
       <label>
         "Ticks in a cycle"
         <input

@@ -5,7 +5,6 @@ import ./core_lane { Legend }
 import ./easel { Easel, Readout }
 import ./lanes { Ruler, Scale }
 import ./period_lane { PeriodLane }
-import ./problems { Problems }
 import ./toolbox { Toolbox }
 
 pub view Timetable() {
@@ -33,6 +32,5 @@ pub view Timetable() {
       </div>
     </div>
     <footer class="row"><Legend/><div class="end"><Readout/></div></footer>
-    <Problems/>
   </section>
 }

@@ -1,0 +1,34 @@
+// Which chain is open, and the changes that can be made to it.
+import widgets/toasts
+import ../rules/plan { Chain, max_chains }
+import ./document
+
+var last_opened = 0
+
+pub live opened = min(@last_opened, document.saved.chains.size - 1)
+
+pub live can_add =
+  document.saved.chains.size < max_chains and not document.saved.programs.is_empty()
+
+pub fn open(index: Int) { @last_opened = index }
+
+pub fn add() {
+  var number = document.saved.chains.size + 1
+  while document.saved.chains.any(chain => chain.name == "Chain {number}") { number += 1 }
+  document.change(it => it.add_chain(Chain { name: "Chain {number}", limit: 2 * it.grid.cycle }))
+  open(document.saved.chains.size - 1)
+  Window.focus("chain-name")
+}
+
+pub fn change(make_change: fn(edit Chain)) {
+  document.change(it => {
+    var chain = copy it.chains[@opened]
+    make_change(edit chain)
+    it.put_chain(@opened, chain)
+  })
+}
+
+pub fn remove() {
+  toasts.show("Removed {document.saved.chains[@opened].name}. You can undo it.")
+  document.change(it => it.remove_chain(@opened))
+}

@@ -1,0 +1,9 @@
+.fields, .route { display: flex; flex-wrap: wrap; align-items: center; gap: 0.6rem }
+
+.fields { align-items: end; padding-top: 0.85rem; border-top: 1px solid var(--border) }
+.fields label { font-size: 0.8rem }
+.fields input { width: 100%; min-width: 0 }
+.name { width: 15rem }
+.limit { width: 6.5rem }
+
+.step { display: flex; align-items: center; gap: 0.4rem }

@@ -1,0 +1,67 @@
+import test_tabs { BrowserTab, css, open_tab, role }
+import ./driving { enter, problems }
+
+with test_tabs
+
+fn figures(tab: BrowserTab) -> List<Text> { tab.texts(css(".figures > div")) }
+
+test "each chain shows its longest delay, the start that produces it, and its margin" {
+  tab = open_tab("/")
+  expect figures(tab) == [
+    "Longest delay 36 ticks 18 ms",
+    "When the sensor changes in tick 1 0.5 ms",
+    "To spare 4 ticks 2 ms",
+  ]
+  tab.click(role(:tab, "Altitude to screen"))
+  enter(tab, "Tick, in µs", "125")
+  enter(tab, "Limit, in ticks", "83")
+  expect figures(tab) == [
+    "Longest delay 84 ticks 10.5 ms",
+    "When the sensor changes in tick 1 0.125 ms",
+    "Over the limit by 1 tick 0.125 ms",
+  ]
+}
+
+test "a new chain fails until it has steps, and may visit a program twice" {
+  tab = open_tab("/")
+  tab.click("Add a chain")
+  enter(tab, "Chain name", "Echo")
+  expect problems(tab).has("Echo has no programs in it yet.") and figures(tab) == []
+  for name in ["Servos", "Air data", "Servos"] {
+    tab.click("Add a step")
+    tab.click(role(:menuitem, name))
+  }
+
+  // A change at 14 is written at 37, 45 and 57.
+  expect figures(tab)[..2]
+    == ["Longest delay 43 ticks 21.5 ms", "When the sensor changes in tick 14 7 ms"]
+  tab.click("Remove step 1")
+  expect tab.texts(css(".step")) == ["Air data", "Servos"]
+}
+
+test "putting the steps in another order changes the delay" {
+  tab = open_tab("/")
+  tab.focus(css(".steps > li:first-child > button"))
+  for key in ["space", "right", "space"] { tab.press(key) }
+  expect tab.texts(css(".step")) == ["Control law", "Air data", "Servos"]
+
+  // A change at 6 is written at 33, 45 and 57.
+  expect figures(tab)[0] == "Longest delay 51 ticks 25.5 ms"
+}
+
+test "a limit that's left half entered goes to its own chain, and not to the next one opened" {
+  tab = open_tab("/")
+  tab.type("Limit, in ticks", "30")
+  tab.click(role(:tab, "Altitude to screen"))
+  expect tab.value("Limit, in ticks") == "80"
+  expect problems(tab).has("Gust to elevator can take 36 ticks, which is 6 over its limit.")
+}
+
+test "the last chain can be removed, and brought back" {
+  tab = open_tab("/")
+  tab.click(role(:tab, "Altitude to screen"))
+  for _ in 0..2 { tab.press_in("Remove this chain", "enter") }
+  expect tab.has_text(css("#chains"), "Add one to find its longest delay.")
+  tab.click("Undo")
+  expect tab.value("Chain name") == "Gust to elevator"
+}
