@@ -1,6 +1,7 @@
 .fields, .route { display: flex; flex-wrap: wrap; align-items: center; gap: 0.6rem }
 
-.fields { align-items: end; padding-top: 0.85rem; border-top: 1px solid var(--border) }
+.fields { align-items: end }
+.route { padding-bottom: 1rem; border-bottom: 1px solid var(--border) }
 .fields label { font-size: 0.8rem }
 .fields input { width: 100%; min-width: 0 }
 .name { width: 15rem }

@@ -8,6 +8,7 @@ import ../rules/words
 import ../state/chaining
 import ../state/shown
 import ./chain_editor { ChainEditor }
+import ./explorer { Explorer }
 
 pub view Chains() {
   live places: List<Int> = List.filled_by(shown.verdicts.chains.size, index => index)
@@ -46,17 +47,24 @@ view TabLabel(verdict: ChainReview) {
   <span class="tab-label" class.fault={not verdict.passes}>
     <Icon name={if verdict.passes { icons.circle_check } else { icons.triangle_alert }}/>
     {verdict.chain.name}
+    if verdict.delay is :found(worst) {
+      <span class="badge" class.danger={not verdict.passes} aria-hidden="true">
+        "{worst.delay} / {verdict.chain.limit}"
+      </span>
+    }
   </span>
 }
 
+// The fields come first, so that they stay put when the results change size.
 view OpenChain(verdict: ChainReview) {
+  <ChainEditor chain={verdict.chain}/>
   if verdict.delay is :found(worst) {
     <Figures worst={worst} limit={verdict.chain.limit}/>
+    <Explorer verdict={verdict} worst={worst}/>
   }
   if not verdict.passes {
     <p class="alert danger">{chain_fault(shown.plan, shown.verdicts, verdict)}</p>
   }
-  <ChainEditor chain={verdict.chain}/>
 }
 
 view Figures(worst: Worst, limit: Int) {

@@ -20,6 +20,7 @@ test "each chain shows its longest delay, the start that produces it, and its ma
     "When the sensor changes in tick 1 0.125 ms",
     "Over the limit by 1 tick 0.125 ms",
   ]
+  expect tab.texts(css(".tab-label .badge")) == ["36 / 40", "84 / 83"]
 }
 
 test "a new chain fails until it has steps, and may visit a program twice" {
