@@ -12,7 +12,7 @@ main { max-width: 110rem; margin-inline: auto; padding: 1rem }
 /* The problems come after every field, or a new one would move a control in the middle of a click. */
 @media (width < 62rem) {
   aside { display: contents }
-  main :global(#checks) { order: 1 }
+  main :global(#checks), main :global(#windows) { order: 1 }
 }
 
 @media (width < 40rem) {

@@ -7,6 +7,7 @@ import ./views/problems { Problems }
 import ./views/setup { Computer, Programs }
 import ./views/timetable { Timetable }
 import ./views/top_bar { TopBar }
+import ./views/window_table { WindowTable }
 
 view Page() {
   <div class="app" on.keydown={commands.press(event)}>
@@ -15,6 +16,7 @@ view Page() {
       <Timetable/>
       <aside><Programs/><Computer/><Problems/></aside>
       <Chains/>
+      <WindowTable/>
     </main>
     if commands.shows_help { <Help/> }
     <toasts.ToastList/>

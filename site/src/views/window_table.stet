@@ -1,0 +1,61 @@
+// The table of windows.
+import icons { Icon }
+import extra/data_table { column }
+import ../rules/exporting { WindowRow, rows_of }
+import ../rules/words
+import ../state/files
+import ../state/shown
+
+pub view WindowTable() {
+  live columns = [
+    column("core", "Core"),
+    column("program", "Program"),
+    column("start", "Start"),
+    column("length", "Length"),
+    column("switching", "Switching"),
+    column("working", "Working"),
+    column("check", "Program's check"),
+  ]
+  live rows = rows_of(shown.plan, shown.verdicts)
+  live listing = data_table.table(@rows, row => "{row.core}:{row.start}", @columns)
+
+  <section id="windows" class="panel">
+    <header>
+      <h2>"Windows"</h2>
+      <p class="hint">"Times are in ticks"</p>
+      <button class="primary end" disabled={@rows.is_empty()} on.click={files.export_windows()}>
+        <Icon name={icons.download}/>"Export as CSV"
+      </button>
+    </header>
+    <data_table.Table
+      table={@listing}
+      label="Windows"
+      empty="Nothing is painted yet."
+      cards={false}
+    >
+      view cell(row, field) {
+        match field {
+          "program" => <Owner row={row}/>
+          "start" => <Time ticks={row.start}/>
+          "length" => <Time ticks={row.length}/>
+          "check" => <span class="status" class.success={row.passes} class.danger={not row.passes}>
+            {row.check}
+          </span>
+          else => "{@listing.cell_text(row, field)}"
+        }
+      }
+    </data_table.Table>
+    <data_table.Footer table={@listing}/>
+  </section>
+}
+
+view Owner(row: WindowRow) {
+  <span class="swatch" data-program={row.program_id}></span>
+  " {row.program} "
+  if row.wraps { <span class="badge">"crosses the end"</span> }
+}
+
+view Time(ticks: Int) {
+  "{ticks} "
+  <small class="hint">"{words.milliseconds(ticks, shown.plan.tick_length)} ms"</small>
+}

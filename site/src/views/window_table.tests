@@ -1,0 +1,37 @@
+import csv
+import test_tabs { BrowserTab, css, open_tab }
+import ./driving { drag, enter }
+
+with test_tabs
+
+fn exported(tab: BrowserTab) -> List<Text> {
+  tab.click("Export as CSV")
+  file = tab.downloads().last() else panic("nothing was downloaded")
+  csv.rows(file.text(), ',').map(cells => cells.join("|"))
+}
+
+test "the table lists each window once" {
+  tab = open_tab("/")
+  rows = tab.texts(css("#windows tbody tr"))
+  expect rows.size == 15 and rows[1] == "1 Control law 5 2.5 ms 8 4 ms 1 7 Passes"
+  expect rows[13] == "2 Displays 46 23 ms 7 3.5 ms 1 6 Short of budget"
+  expect rows[14] == "2 Health crosses the end 57 28.5 ms 6 3 ms 1 5 Passes"
+}
+
+test "the export has the same windows" {
+  tab = open_tab("/")
+  lines = exported(tab)
+  expect tab.downloads()[0].name == "Fly-by-wire computer windows.csv" and lines.size == 16
+  expect lines[0]
+    == "core|program|start|length|switching|working|wraps|start_ms|length_ms|cycle|tick_us|check"
+  expect lines[2] == "1|Control law|5|8|1|7|no|2.5|4|60|500|Passes"
+  expect lines[14] == "2|Displays|46|7|1|6|no|23|3.5|60|500|Short of budget"
+  expect lines[15] == "2|Health|57|6|1|5|yes|28.5|3|60|500|Passes"
+}
+
+test "the export flags a clash, and keeps an awkward name in one cell" {
+  tab = open_tab("/")
+  enter(tab, "Name of Air data", `Air, "raw"`)
+  drag(tab, 2, 3, 3)
+  expect exported(tab)[10] == `2|Air, "raw"|3|1|1|0|no|1.5|0.5|60|500|On two cores`
+}
