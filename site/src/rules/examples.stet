@@ -24,8 +24,8 @@ pub fn fly_by_wire() -> Plan {
 pub fn hidden_faults() -> Plan {
   var example = flight_computer("Three hidden faults")
   paint(edit example, 1, displays, [(0, 9), (30, 39)])
-  paint(edit example, 1, navigation, [(9, 23), (39, 45), (52, 58)])
-  paint(edit example, 1, health, [(23, 30), (45, 52), (58, 60)])
+  paint(edit example, 1, navigation, [(9, 24), (39, 44), (51, 58)])
+  paint(edit example, 1, health, [(24, 30), (44, 51), (58, 60)])
   paint(edit example, 0, health, [(58, 60)])
   example
 }

@@ -3,6 +3,7 @@ import icons { Icon }
 import ../state/commands
 import ../state/document
 import ../state/shown
+import ./plan_buttons { PlanButtons }
 
 pub view TopBar() {
   <header class="top-bar dark">
@@ -20,6 +21,7 @@ pub view TopBar() {
       <IconButton label="Redo" disabled={not document.can_redo} on.click={document.redo_step()}>
         <Icon name={icons.redo_2}/>
       </IconButton>
+      <PlanButtons/>
       <IconButton label="How it counts" on.click={commands.run(:help)}>
         <Icon name={icons.circle_question_mark}/>
       </IconButton>

@@ -1,0 +1,50 @@
+import test_tabs { BrowserTab, css, open_tab }
+import ./driving { drag, enter, idle, problems }
+
+with test_tabs
+
+fn open(tab: BrowserTab, name: Str, contents: Str) {
+  tab.add_file(name, "application/json", contents)
+  tab.type(css("input[type=file]"), name)
+}
+
+test "a plan can be built from nothing" {
+  tab = open_tab("/")
+  tab.click("New")
+  tab.click("Empty computer")
+  expect tab.is_visible("Nothing to check yet") and tab.is_visible("Nothing is painted yet.")
+  expect tab.is_disabled("Export as CSV") and tab.is_disabled("Add a chain")
+  tab.click("Add a program")
+  drag(tab, 1, 0, 2)
+  expect problems(tab) == ["Program 1 is 1 tick short in the period from tick 0."]
+  drag(tab, 1, 59, 59)
+  expect tab.is_visible("All checks pass")
+}
+
+test "the second example has one fault of each kind" {
+  tab = open_tab("/")
+  tab.click("New")
+  tab.click("Example: hidden faults")
+
+  // A change at tick 1 is written at 25, 81 and 99.
+  expect problems(tab) == [
+    "Navigation is 1 tick short in the period from tick 30.",
+    "Health is on two cores at once, at ticks 58–59.",
+    "Altitude to screen can take 98 ticks, which is 18 over its limit.",
+  ]
+  tab.click("Undo")
+  expect tab.value("Title") == "Fly-by-wire computer"
+}
+
+test "a saved plan opens in another browser, and a damaged one changes nothing" {
+  tab = open_tab("/")
+  enter(tab, "Cores", "3")
+  tab.click("Save")
+  text = tab.downloads()[0].text()
+  other = open_tab("/", browser: "laptop")
+  open(other, "damaged.json", text.replace(`"id":5`, `"id":9`))
+  expect other.is_visible("damaged.json isn't a plan that this page can read.")
+  expect idle(other) == ["6 idle", "7 idle"]
+  open(other, "plan.json", text)
+  expect idle(other) == ["6 idle", "7 idle", "60 idle"]
+}
