@@ -57,3 +57,6 @@ html, body { background: light-dark(#eceff5, #0b0f16) }
 .panel :is(h2, h3, p) { margin: 0 }
 .panel .end { margin-inline-start: auto }
 .hint { color: var(--muted-foreground); font-size: 0.8rem }
+
+/* What is scrolled to stops short of the top bar. */
+html { scroll-padding-top: 4.5rem }

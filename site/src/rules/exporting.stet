@@ -55,11 +55,18 @@ pub fn csv_of(plan: Plan) -> Text {
   ])
   for row in rows_of(plan, Review.of(plan)) {
     out.write_row([
-      "{row.core}", row.program, "{row.start}", "{row.length}", "{row.switching}", "{row.working}",
+      "{row.core}",
+      row.program,
+      "{row.start}",
+      "{row.length}",
+      "{row.switching}",
+      "{row.working}",
       if row.wraps { "yes" } else { "no" },
       words.milliseconds(row.start, plan.tick_length),
       words.milliseconds(row.length, plan.tick_length),
-      "{plan.grid.cycle}", "{plan.tick_length}", row.check,
+      "{plan.grid.cycle}",
+      "{plan.tick_length}",
+      row.check,
     ])
   }
 

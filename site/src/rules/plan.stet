@@ -57,9 +57,11 @@ pub fn Plan.new(title: Name, cycle: Cycle, core_count: CoreCount) -> Plan {
   Plan { title, grid: Grid(cycle, core_count) }
 }
 
-pub fn Plan.name_of(self, id: ProgramId) -> Text {
-  @programs.first_where(program => program.id == id)?.name else panic("no program has this id")
+pub fn Plan.program(self, id: ProgramId) -> Program {
+  @programs.first_where(it => it.id == id) else panic("no program has this id")
 }
+
+pub fn Plan.name_of(self, id: ProgramId) -> Text { @program(id).name }
 
 pub fn Plan.resize(edit self, cycle: Cycle, core_count: CoreCount) {
   @grid = @grid.resized(cycle, core_count)

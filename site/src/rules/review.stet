@@ -61,7 +61,7 @@ spec fn always_gets_budget(working: Working, program: Program) -> Bool {
 }
 
 // A program passes just if it gets its budget in every period, and is never on two cores at once.
-spec fn is_right(review: ProgramReview, grid: Grid, cost: SwitchCost) -> Bool {
+pub spec fn is_right(review: ProgramReview, grid: Grid, cost: SwitchCost) -> Bool {
   id = review.program.id
   is_alone = every tick in 0..grid.cycle { not is_on_two_cores(grid, id, tick) }
   review.working.size == grid.cycle
@@ -72,7 +72,7 @@ spec fn is_right(review: ProgramReview, grid: Grid, cost: SwitchCost) -> Bool {
     and review.passes == (is_alone and always_gets_budget(review.working, review.program))
 }
 
-fn review_program(grid: Grid, cost: SwitchCost, program: Program) -> ProgramReview {
+pub fn review_program(grid: Grid, cost: SwitchCost, program: Program) -> ProgramReview {
   claim result.program == program and is_right(result, grid, cost)
 
   working = working_ticks(grid, cost, program.id)

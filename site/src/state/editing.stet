@@ -2,6 +2,7 @@
 import widgets/toasts
 import ../rules/grid { CoreCount, Cycle }
 import ../rules/plan { Name, Program }
+import ../rules/topping_up { topped_up }
 import ./document
 import ./painting
 
@@ -30,6 +31,13 @@ pub fn rename_program(program: Program, name: Name) {
     toasts.show("There's already a program called {name}.")
   } else {
     document.change(it => it.put_program(Program { ..program, name }))
+  }
+}
+
+pub fn top_up(program: Program) {
+  match topped_up(document.saved, program) {
+    some(patched) => document.change(it => it = copy patched)
+    none => toasts.show("No room was found for {program.name}. Free some ticks, or add a core.")
   }
 }
 

@@ -1,5 +1,8 @@
 // The list of what fails.
 import icons { Icon }
+import ../rules/findings { Subject }
+import ../state/chaining
+import ../state/editing
 import ../state/shown
 
 pub view Problems() {
@@ -7,7 +10,11 @@ pub view Problems() {
     <h2>"Checks"</h2>
     <ul id="problems" aria-label="Problems" tabindex="-1">
       for finding in shown.faults key finding.subject {
-        <li class="fault"><Icon name={icons.triangle_alert}/><p>{finding.text}</p></li>
+        <li class="fault">
+          <Icon name={icons.triangle_alert}/>
+          <p>{finding.text}</p>
+          <Remedy subject={finding.subject}/>
+        </li>
       }
       if shown.plan.programs.is_empty() {
         <li><Icon name={icons.info}/><p>"Add a program, and then paint its time on a core."</p></li>
@@ -21,4 +28,19 @@ pub view Problems() {
       }
     </ul>
   </section>
+}
+
+view Remedy(subject: Subject) {
+  if subject is :budget(id) {
+    <button class="link" on.click={editing.top_up(shown.plan.program(id))}>
+      "Paint the missing ticks"
+    </button>
+  } else if subject is :chain(index) {
+    <button class="link" on.click={show_chain(index)}>"Show this chain"</button>
+  }
+}
+
+fn show_chain(index: Int) {
+  chaining.open(index)
+  Window.scroll_to("chains")
 }

@@ -1,5 +1,5 @@
 import test_tabs { open_tab }
-import ./driving { drag, enter, problems }
+import ./driving { drag, enter, idle, problems }
 
 with test_tabs
 
@@ -46,4 +46,20 @@ test "a chain that can't be checked doesn't pass" {
   expect problems(tab) == [
     "Altitude to screen takes too long to repeat to be checked. Try periods that divide the cycle.",
   ]
+}
+
+test "the page paints the missing ticks, or says that there's no room" {
+  tab = open_tab("/")
+  tab.click("Paint the missing ticks")
+  expect problems(tab) == [] and idle(tab) == ["6 idle", "5 idle"]
+  enter(tab, "Budget of Health", "30")
+  tab.click("Paint the missing ticks")
+  expect tab.is_visible("No room was found for Health. Free some ticks, or add a core.")
+  expect idle(tab) == ["6 idle", "5 idle"]
+}
+
+test "a chain's problem leads to that chain" {
+  tab = open_tab("/")
+  tab.click("Show this chain")
+  expect tab.value("Chain name") == "Altitude to screen"
 }

@@ -1,0 +1,44 @@
+import ./sketches { Doodle, Few, Short, grid_of, sketch_of }
+import ./windows { windows_of }
+
+fn plan_of(drawn: Grid, period: Int, budget: Int) -> Plan {
+  var made = Plan("Test", drawn.cycle, drawn.core_count())
+  for id in 0..3 {
+    made.put_program(Program { id, name: "{id}", period, budget })
+  }
+
+  for window in windows_of(drawn, 0) { made.paint(window.core, window.span, window.program) }
+  made
+}
+
+fn topped(cores: [Str], period: Int, budget: Int) -> Text? {
+  before = plan_of(grid_of(cores), period, budget)
+  topped_up(before, before.programs[0]).map(after => sketch_of(after.grid).join(" "))
+}
+
+expect topped(["........"], 4, 2) == "aa.aaa.a"
+expect topped(["...aa..."], 8, 2) == "...aaa.."
+expect topped(["b..b..bb"], 8, 2) == "baabaabb"
+expect topped(["b......."], 16, 4) == "baaa...."
+expect topped(["baabbbbb", "b..bbbbb"], 8, 2) is none
+
+test "it gives the budget, paints only idle ticks, and makes no clash" (
+  doodle: Doodle,
+  period: Short,
+  extra: Few,
+  cost: Few,
+) {
+  var before = plan_of(doodle.grid(), period, extra + 1)
+  before.switch_cost = cost
+  program = before.programs[0]
+  after = topped_up(before, program) else return
+  verdict = review_program(after.grid, cost, program)
+  expect verdict.periods.all(it => it.granted > extra)
+  expect verdict.clashes == review_program(before.grid, cost, program).clashes
+  for core, owners in before.grid.cores {
+    for tick, owner in owners {
+      now = after.grid.owner(core, tick)
+      expect now == owner or (owner is none and now == 0)
+    }
+  }
+}
