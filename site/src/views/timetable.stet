@@ -1,4 +1,5 @@
 // The cycle: its cores, and under them each program's periods.
+import icons { Icon }
 import ../rules/words
 import ../state/shown
 import ./core_lane { Legend }
@@ -7,9 +8,20 @@ import ./lanes { Ruler, Scale }
 import ./period_lane { PeriodLane }
 import ./toolbox { Toolbox }
 
+// With only this many ticks in view, each is wide enough for a finger.
+const closest_view = 16
+
+fn max_zoom(cycle: Int) -> Int {
+  var zoom = 1
+  while cycle / zoom > closest_view { zoom *= 2 }
+  zoom
+}
+
 pub view Timetable() {
   live cycle = shown.plan.grid.cycle
   live scale = Scale { to: @cycle }
+  var chosen_zoom = 1
+  live zoom = min(@chosen_zoom, max_zoom(@cycle))
 
   <section id="timetable" class="panel">
     <header>
@@ -17,11 +29,31 @@ pub view Timetable() {
       <p class="hint">
         "Repeats every {words.milliseconds(@cycle, shown.plan.tick_length)} ms. Pick a program, and drag along a core."
       </p>
+      <div class="end">
+        <button
+          class="ghost icon small"
+          aria-label="Zoom out"
+          data-tip="Zoom out"
+          disabled={@zoom == 1}
+          on.click={@chosen_zoom = @zoom / 2}
+        >
+          <Icon name={icons.zoom_out}/>
+        </button>
+        <button
+          class="ghost icon small"
+          aria-label="Zoom in"
+          data-tip="Zoom in"
+          disabled={@zoom == max_zoom(@cycle)}
+          on.click={@chosen_zoom = @zoom * 2}
+        >
+          <Icon name={icons.zoom_in}/>
+        </button>
+      </div>
     </header>
     <Toolbox/>
     <div class="scroller">
-      <div class="board">
-        <Ruler scale={@scale}/>
+      <div class="board" style.width="{@zoom * 100}%">
+        <Ruler scale={@scale} room={12 * @zoom}/>
         <Easel scale={@scale}/>
         if not shown.plan.programs.is_empty() {
           <h3 class="hint">"Working ticks in each period: granted / needed"</h3>

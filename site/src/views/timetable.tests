@@ -1,5 +1,5 @@
 import test_tabs { css, open_tab }
-import ./driving { extents }
+import ./driving { drag, extents }
 
 with test_tabs
 
@@ -28,4 +28,13 @@ test "each period shows what it grants, and a short one is marked" {
   expect extents(tab, ".periods[data-program='4'] .track", ".short") == [(30, 60)]
   expect extents(tab, ".periods[data-program='5'] .track", ".working")
     == [(27, 33), (58, 60), (0, 3)]
+}
+
+test "paint lands on the right ticks when the board is zoomed in and scrolled" {
+  tab = open_tab("/")
+  tab.click("Zoom in")
+  expect tab.overflows_horizontally(css(".scroller"))
+  tab.press_in(css("#easel"), "end")
+  drag(tab, 2, 54, 55)
+  expect extents(tab, "#core-2", "[data-program='0']") == [(54, 56)]
 }
