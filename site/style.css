@@ -43,6 +43,8 @@ html, body { background: light-dark(#eceff5, #0b0f16) }
   box-shadow: inset 0 0 0 1px var(--paint-edge);
 }
 
+.clash { min-width: 3px; border-block: 4px solid #e0242f; background: #e0242f80 }
+
 .panel {
   display: grid;
   grid-template-columns: minmax(0, 1fr);

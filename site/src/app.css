@@ -16,6 +16,5 @@ main { max-width: 110rem; margin-inline: auto; padding: 1rem }
 }
 
 @media (width < 40rem) {
-  .app { --gutter: 4.5rem }
   main { padding: 0.5rem }
 }

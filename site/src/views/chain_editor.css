@@ -4,7 +4,7 @@
 .route { padding-bottom: 1rem; border-bottom: 1px solid var(--border) }
 .fields label { font-size: 0.8rem }
 .fields input { width: 100%; min-width: 0 }
-.name { width: 15rem }
+.name { flex: 1 1 8rem; max-width: 15rem }
 .limit { width: 6.5rem }
 
 .step { display: flex; align-items: center; gap: 0.4rem }

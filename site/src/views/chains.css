@@ -1,5 +1,8 @@
 .chain { display: grid; grid-template-columns: minmax(0, 1fr); gap: 1rem; margin: 0; padding: 0 }
 
+/* The tabs wrap, so that a chain that fails is never out of sight. */
+#chains :global([role="tablist"]) { flex-wrap: wrap; row-gap: 0 }
+
 .tab-label { display: flex; align-items: center; gap: 0.4rem }
 .tab-label :global(svg) { color: var(--good) }
 .tab-label.fault :global(svg) { color: var(--fault) }

@@ -1,12 +1,13 @@
 .core {
   position: relative;
-  height: 3.5rem;
+  height: 4.6rem;
   margin-bottom: 4px;
   background-color: var(--lane);
   background-image: linear-gradient(to right, var(--hairline) 1px, transparent 1px);
 }
 
 .window {
+  container-type: inline-size;
   display: flex;
   margin-block: 4px;
   overflow: hidden;
@@ -31,12 +32,19 @@
   white-space: nowrap;
 }
 
+/* In a narrow window the name turns on its side, and in a sliver the color has to do. */
+@container (width < 3.4rem) {
+  .window .name { max-height: 100%; margin-left: 8%; padding: 0; font-size: 0.66rem; writing-mode: vertical-rl }
+  .went-on .name { margin-left: 25% }
+}
+@container (width < 1.1rem) {
+  .name { opacity: 0 }
+}
+
 .switching {
   flex: none;
   background: repeating-linear-gradient(135deg, #111c2e70 0 1.5px, #111c2e14 1.5px 5px);
 }
-
-.clash { border-block: 4px solid #e0242f; background: #e0242f80 }
 
 .legend, .legend span { display: flex; align-items: center; gap: 0.35rem }
 .legend { gap: 1rem }

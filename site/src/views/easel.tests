@@ -20,6 +20,7 @@ test "a program on two cores is marked on both, even while it's only being switc
   drag(tab, 1, 4, 3)
   expect extents(tab, "#core-1", ".clash") == [(4, 5)]
   expect extents(tab, "#core-2", ".clash") == [(4, 5)]
+  expect extents(tab, ".periods[data-program='3'] .track", ".clash") == [(4, 5)]
 }
 
 test "the eraser stops at the edge when it's dragged past it" {

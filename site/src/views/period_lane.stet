@@ -25,6 +25,9 @@ pub view PeriodLane(verdict: ProgramReview, scale: Scale) {
         <span class="figure">"{box.granted} / {@budget}"</span>
       </Bar>
     }
+    for clash in verdict.clashes key clash.start {
+      <Bar scale={scale} from={clash.start} to={clash.end()} class="clash"/>
+    }
     <WorkingTicks program={verdict.program.id} scale={scale}/>
   </Lane>
 }

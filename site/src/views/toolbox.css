@@ -6,3 +6,4 @@ button[aria-pressed="true"] {
   box-shadow: 0 0 0 1px var(--foreground);
   color: var(--ink-on-paint);
 }
+button[aria-pressed="true"] .swatch { box-shadow: inset 0 0 0 1px var(--ink-on-paint) }

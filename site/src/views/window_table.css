@@ -1,3 +1,2 @@
-small { display: inline-block; min-width: 3.6rem }
 .swatch { margin-right: 0.2rem; vertical-align: -1px }
 section :global(td) { height: auto; padding-block: 0.35rem }

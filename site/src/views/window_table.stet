@@ -14,6 +14,8 @@ pub view WindowTable() {
     column("length", "Length"),
     column("switching", "Switching"),
     column("working", "Working"),
+    column("start_ms", "Starts at", numeric: true, has_data: false),
+    column("length_ms", "Lasts", numeric: true, has_data: false),
     column("check", "Program's check"),
   ]
   live rows = rows_of(shown.plan, shown.verdicts)
@@ -22,7 +24,7 @@ pub view WindowTable() {
   <section id="windows" class="panel">
     <header>
       <h2>"Windows"</h2>
-      <p class="hint">"Times are in ticks"</p>
+      <p class="hint">"In ticks, and then in milliseconds"</p>
       <button class="primary end" disabled={@rows.is_empty()} on.click={files.export_windows()}>
         <Icon name={icons.download}/>"Export as CSV"
       </button>
@@ -36,8 +38,8 @@ pub view WindowTable() {
       view cell(row, field) {
         match field {
           "program" => <Owner row={row}/>
-          "start" => <Time ticks={row.start}/>
-          "length" => <Time ticks={row.length}/>
+          "start_ms" => <span class="muted">{in_ms(row.start)}</span>
+          "length_ms" => <span class="muted">{in_ms(row.length)}</span>
           "check" => <span class="status" class.success={row.passes} class.danger={not row.passes}>
             {row.check}
           </span>
@@ -55,7 +57,4 @@ view Owner(row: WindowRow) {
   if row.wraps { <span class="badge">"crosses the end"</span> }
 }
 
-view Time(ticks: Int) {
-  "{ticks} "
-  <small class="hint">"{words.milliseconds(ticks, shown.plan.tick_length)} ms"</small>
-}
+fn in_ms(ticks: Int) -> Text { "{words.milliseconds(ticks, shown.plan.tick_length)} ms" }
