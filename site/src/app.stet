@@ -1,6 +1,7 @@
 import widgets/toasts
 import widgets/tooltips
 import ./state/commands
+import ./state/document
 import ./views/chains { Chains }
 import ./views/help { Help }
 import ./views/problems { Problems }
@@ -12,6 +13,11 @@ import ./views/window_table { WindowTable }
 view Page() {
   <div class="app" on.keydown={commands.press(event)}>
     <TopBar/>
+    if document.is_unreadable {
+      <p class="alert warning" role="alert">
+        "The plan in this browser couldn't be read, so this is the example."
+      </p>
+    }
     <main>
       <Timetable/>
       <aside><Programs/><Computer/><Problems/></aside>

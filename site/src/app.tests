@@ -12,3 +12,11 @@ test "nothing panics under random use" {
   set_time_limit(120s)
   open_tab("/").run_random_steps(120)
 }
+
+test "the page says so if the saved plan can't be read" {
+  tab = open_tab("/")
+  expect not tab.is_visible(css(".alert.warning"))
+  tab.store(:unsent, "plan", "damaged")
+  tab.reload()
+  expect tab.has_text(css(".alert.warning"), "couldn't be read")
+}

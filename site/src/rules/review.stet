@@ -127,6 +127,12 @@ fn review_chain(chain: Chain, programs: [ProgramReview]) -> ChainReview {
     }
   }
 
+  claim if result.delay is :found(worst) {
+    worst.start >= 0 and delay_at(result.rhythms, worst.start) == worst.delay and every start: Int {
+      if start >= 0 { delay_at(result.rhythms, start) <= worst.delay }
+    }
+  }
+
   claim if result.passes {
     every id in chain.steps { review_for(programs, id).passes }
   }

@@ -17,9 +17,13 @@ pub fn Rhythm.of(periods: [Period], length: PeriodLength) -> Rhythm? {
   }
 
   claim (result is none) == every period in periods { period.run is none }
+  claim if result is some(made) {
+    made.repeat == periods.size * length and made.runs == periods.filter_map(period => period.run)
+  }
 
   var runs = List<Run>()
   for number, period in periods {
+    invariant runs == periods[..number].filter_map(done => done.run)
     invariant runs.is_empty() == every done in 0..number { periods[done].run is none }
     invariant every run in runs { 0 <= run.reads < run.writes <= number * length }
     invariant every later in 0..runs.size {

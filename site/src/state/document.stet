@@ -10,6 +10,7 @@ live store =
 var history = History<Plan>.new(max_steps: 200)
 
 pub live saved = @store.value
+pub live is_unreadable = @store.is_unreadable
 pub live can_undo = @history.can_undo()
 pub live can_redo = @history.can_redo()
 
