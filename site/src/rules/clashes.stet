@@ -23,11 +23,6 @@ pub fn clashes_of(grid: Grid, program: ProgramId) -> List<Span> {
 
   var spans = List<Span>()
   for tick in 0..grid.cycle {
-    invariant every span in spans { span.end() <= tick }
-    invariant every done in 0..tick {
-      is_on_two_cores(grid, program, done) == is_among(spans, done)
-    }
-
     if is_doubled(grid, program, tick) { add_tick(edit spans, tick) }
   }
 

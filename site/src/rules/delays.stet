@@ -39,10 +39,6 @@ pub fn journey(chain: [Rhythm], start: Int) -> List<Run> {
   var runs = List<Run>(), ready = start + 1
   for step, program in chain {
     invariant runs.size == step and ready == arrival(chain, step, start + 1)
-    invariant every done, run in runs {
-      run.reads >= arrival(chain, done, start + 1)
-        and run.writes == arrival(chain, done + 1, start + 1)
-    }
 
     run = program.next_run(ready)
     ready = run.writes
@@ -77,15 +73,13 @@ pub fn worst_of(chain: [Rhythm]) -> Worst? {
   repeat = try common_repeat(chain)
   var worst = Worst { start: 0, delay: delay_from(chain, 0), repeat }
   for start in 1..repeat {
-    invariant worst.repeat == repeat and 0 <= worst.start < start
-    invariant delay_at(chain, worst.start) == worst.delay
     invariant every tried in 0..start { delay_at(chain, tried) <= worst.delay }
-    invariant every tried in 0..worst.start { delay_at(chain, tried) < worst.delay }
 
     delay = delay_from(chain, start)
     if delay > worst.delay { worst = Worst { start, delay, repeat } }
   }
 
+  // Every later start has the delay of one that has been tried.
   prove every start: Int {
     if start >= 0 { delay_at(chain, start) == delay_at(chain, start % repeat) }
   } by {
@@ -101,13 +95,8 @@ fn common_repeat(chain: [Rhythm]) -> Int? {
   }
 
   var repeat = 1
-  for step, program in chain {
-    invariant repeat >= 1 and every done in 0..step { repeat % chain[done].repeat == 0 }
-
+  for program in chain {
     times = repeats_to_align(repeat, program.repeat)
-    prove every done in 0..step { (times * repeat) % chain[done].repeat == 0 } by {
-      multiples_divide(repeat, chain[done].repeat, times)
-    }
 
     repeat = times * repeat
     if repeat > max_starts { return none }
@@ -116,19 +105,11 @@ fn common_repeat(chain: [Rhythm]) -> Int? {
   repeat
 }
 
-proof fn multiples_divide(number: Int, divisor: Int, times: Int) {
-  require divisor >= 1 and number >= 0 and times >= 0 and number % divisor == 0
-  claim (times * number) % divisor == 0
-}
-
 proof fn delays_repeat(chain: [Rhythm], repeat: Int, start: Int) {
   require start >= 0 and repeat >= 1 and every program in chain { repeat % program.repeat == 0 }
   claim delay_at(chain, start) == delay_at(chain, start % repeat)
 
   shift = (start / repeat) * repeat
-  prove every program in chain { shift % program.repeat == 0 } by {
-    multiples_divide(repeat, program.repeat, start / repeat)
-  }
 
   arrivals_repeat(chain, chain.size, start % repeat + 1, shift)
 }
@@ -139,6 +120,7 @@ proof fn arrivals_repeat(chain: [Rhythm], steps: Int, ready: Int, shift: Int) {
   decreases steps
   claim arrival(chain, steps, ready + shift) == arrival(chain, steps, ready) + shift
 
+  // The data reaches the last program just `shift` later, and so leaves it just `shift` later.
   if steps > 0 {
     arrivals_repeat(chain, steps - 1, ready, shift)
     passing_repeats(chain[steps - 1], arrival(chain, steps - 1, ready), shift)

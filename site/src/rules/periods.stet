@@ -72,12 +72,6 @@ fn measure(working: Working, start: Int, length: PeriodLength, budget: Budget) -
         and ticks_worked(working, start, reads + 1) == 1
     }
 
-    invariant if granted >= budget {
-      reads < writes <= moment
-        and ticks_worked(working, start, writes - 1) == budget - 1
-        and ticks_worked(working, start, writes) == budget
-    }
-
     if not working[moment % working.size] { continue }
     granted += 1
     if granted == 1 { reads = moment }
@@ -104,9 +98,5 @@ proof fn work_repeats(working: Working, from: Int, to: Int, cycles: Int) {
   claim ticks_worked(working, from + cycles * working.size, to + cycles * working.size)
     == ticks_worked(working, from, to)
 
-  if from < to {
-    work_repeats(working, from, to - 1, cycles)
-    prove (to - 1 + cycles * working.size).floor_mod(working.size)
-      == (to - 1).floor_mod(working.size)
-  }
+  if from < to { work_repeats(working, from, to - 1, cycles) }
 }

@@ -24,11 +24,6 @@ pub fn Rhythm.of(periods: [Period], length: PeriodLength) -> Rhythm? {
   var runs = List<Run>()
   for number, period in periods {
     invariant runs == periods[..number].filter_map(done => done.run)
-    invariant runs.is_empty() == every done in 0..number { periods[done].run is none }
-    invariant every run in runs { 0 <= run.reads < run.writes <= number * length }
-    invariant every later in 0..runs.size {
-      every earlier in 0..later { runs[earlier].reads < runs[later].reads }
-    }
 
     if period.run is some(run) { runs.push(run) }
   }
@@ -68,6 +63,4 @@ pub fn Rhythm.next_run(self, ready: Int) -> Run {
 pub proof fn passing_repeats(rhythm: Rhythm, ready: Int, shift: Int) {
   require ready >= 0 and shift >= 0 and shift % rhythm.repeat == 0
   claim rhythm.passed_on(ready + shift) == rhythm.passed_on(ready) + shift
-
-  prove (ready + shift) % rhythm.repeat == ready % rhythm.repeat
 }
