@@ -66,3 +66,9 @@ test "the last chain can be removed, and brought back" {
   tab.click("Undo")
   expect tab.value("Chain name") == "Gust to elevator"
 }
+
+test "a delay that equals its limit isn't over it" {
+  tab = open_tab("/")
+  enter(tab, "Limit, in ticks", "36")
+  expect figures(tab)[2] == "To spare 0 ticks 0 ms"
+}

@@ -35,3 +35,10 @@ test "the export flags a clash, and keeps an awkward name in one cell" {
   drag(tab, 2, 3, 3)
   expect exported(tab)[10] == `2|Air, "raw"|3|1|1|0|no|1.5|0.5|60|500|On two cores`
 }
+
+test "a window that stops at the end of the cycle doesn't wrap" {
+  tab = open_tab("/")
+  tab.click("Paint Servos")
+  drag(tab, 1, 58, 59)
+  expect exported(tab)[9] == "1|Servos|53|7|1|6|no|26.5|3.5|60|500|Passes"
+}
