@@ -1,4 +1,6 @@
+import json
 import test_tabs { css, open_tab }
+import ./rules/examples
 
 with test_tabs
 
@@ -19,4 +21,12 @@ test "the page says so if the saved plan can't be read" {
   tab.store(:unsent, "plan", "damaged")
   tab.reload()
   expect tab.has_text(css(".alert.warning"), "couldn't be read")
+}
+
+test "a plan that was kept with two programs of one name isn't lost" {
+  tab = open_tab("/")
+  tab.store(:unsent, "plan", json.encode(examples.hidden_faults()).replace(`"Health"`, `"Servos"`))
+  tab.reload()
+  expect tab.value("Title") == "Three hidden faults" and not tab.is_visible(css(".alert.warning"))
+  expect tab.is_visible("Servos (2) is on two cores at once, at ticks 58–59.")
 }

@@ -30,6 +30,12 @@ pub type Plan {
   claim every later in 0..@programs.size {
     every earlier in 0..later { @programs[earlier].id != @programs[later].id }
   }
+  // The checks and the export know a program by its name. `is_same_name` is stricter than this, but
+  // can't be in a claim, since `name_key` isn't proved to return.
+  // allow(slow-guard): The ids above differ, so there are at most 12 programs.
+  claim every later in 0..@programs.size {
+    every earlier in 0..later { @programs[earlier].name != @programs[later].name }
+  }
   // Only the plan's programs are checked, so nothing else may be painted or be in a chain.
   // allow(slow-guard): A grid has at most 8 cores of 1000 ticks.
   claim every owners in @grid.cores {
@@ -47,6 +53,11 @@ pub Plan is Json
 
 pub fn is_listed(programs: [Program], id: ProgramId) -> Bool {
   programs.any(program => program.id == id)
+}
+
+// Names count as one if they differ only in case, or in the spaces around them.
+pub fn is_same_name(one: Str, other: Str) -> Bool {
+  unicode.name_key(one) == unicode.name_key(other)
 }
 
 fn insist_on(programs: [Program], ids: [ProgramId]) {
@@ -75,7 +86,7 @@ pub fn Plan.paint(edit self, core: Int, span: Span, owner: ProgramId?) {
 }
 
 pub fn Plan.is_name_taken(self, name: Str, except: ProgramId) -> Bool {
-  @programs.any(it => it.id != except and unicode.name_key(it.name) == unicode.name_key(name))
+  @programs.any(it => it.id != except and is_same_name(it.name, name))
 }
 
 // An id also chooses a color, so that of a removed program is used again.
@@ -89,6 +100,8 @@ pub fn Plan.free_id(self) -> ProgramId? {
 
 // Replaces the program that has this one's id, or adds it if there's none.
 pub fn Plan.put_program(edit self, program: Program) {
+  require not @is_name_taken(program.name, program.id)
+
   match @programs.find_where(it => it.id == program.id) {
     some(index) => @programs[index] = program
     none => @programs.push(program)

@@ -18,6 +18,7 @@ test "a plan reads back from JSON, unless it has been damaged" {
   expect json.try_decode<Plan>(text) == examples.hidden_faults()
   expect json.try_decode<Plan>(text.replace(`"cycle":60`, `"cycle":61`)) is none
   expect json.try_decode<Plan>(text.replace(`"id":5`, `"id":9`)) is none
+  expect json.try_decode<Plan>(text.replace("Health", "Servos")) is none
   expect json.try_decode<Plan>(text.replace(`"period":20`, `"period":0`)) is none
   expect json.try_decode<Plan>(text.replace(`"steps":[0,`, `"steps":[7,`)) is none
 }

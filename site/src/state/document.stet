@@ -2,10 +2,16 @@
 import storage
 import extra/undo { History }
 import ../rules/examples
+import ../rules/namesakes
 import ../rules/plan { Plan }
 
-live store =
-  storage.slot("plan", examples.fly_by_wire(), area: :unsent, on.outside_change: forget())
+live store = storage.slot(
+  "plan",
+  examples.fly_by_wire(),
+  from_text: namesakes.read_numbering,
+  area: :unsent,
+  on.outside_change: forget(),
+)
 
 var history = History<Plan>.new(max_steps: 200)
 

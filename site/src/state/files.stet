@@ -3,6 +3,7 @@ import browser
 import json
 import widgets/toasts
 import ../rules/exporting { csv_of }
+import ../rules/namesakes
 import ../rules/plan { Plan }
 import ./chaining
 import ./document
@@ -22,7 +23,12 @@ pub action open_file(file: File) {
   queue if running
 
   text = if Files.size(file) <= max_file_size { await Files.read_text(file) } else { none }
-  if text is some(contents) and json.try_decode<Plan>(contents) is some(opened) {
+  if text is some(contents) and namesakes.repeated_name(contents) is some(name) {
+    toasts.show(
+      "{Files.name(file)} wasn't opened, since it has two programs called {name}.",
+      kind: :error,
+    )
+  } else if text is some(contents) and json.try_decode<Plan>(contents) is some(opened) {
     open(opened)
   } else {
     toasts.show("{Files.name(file)} isn't a plan that this page can read.", kind: :error)

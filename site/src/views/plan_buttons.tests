@@ -36,6 +36,14 @@ test "the second example has one fault of each kind" {
   expect tab.value("Title") == "Fly-by-wire computer"
 }
 
+test "a file in which two programs have one name doesn't open" {
+  tab = open_tab("/")
+  tab.click("Save")
+  open(tab, "twins.json", tab.downloads()[0].text().replace(`"Health"`, `"SERVOS"`))
+  expect tab.is_visible("twins.json wasn't opened, since it has two programs called SERVOS.")
+  expect tab.value("Name of Health") == "Health" and tab.is_disabled("Undo")
+}
+
 test "a saved plan opens in another browser, and a damaged one changes nothing" {
   tab = open_tab("/")
   enter(tab, "Cores", "3")
