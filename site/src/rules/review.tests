@@ -1,4 +1,6 @@
 import ./examples
+import ./player { played_delays, played_grants, played_pass }
+import ./random_plans { random_plan }
 import ./sketches { Doodle, Few, grid_of }
 
 fn granted(review: Review) -> List<List<Int>> {
@@ -104,4 +106,95 @@ test "the longest delay is the one that playing every start finds" (
     }
     other => { expect other is :blocked(_) and running.is_empty() }
   }
+}
+
+// What playing the chain finds, with the README's limit of 20,000 ticks.
+fn played_outcome(source: Plan, chain: Chain) -> Delay {
+  steps = chain.steps.map(id => source.programs[id])
+  if steps.is_empty() { return :no_steps }
+  for step in steps {
+    if played_grants(source, step).all(ticks => ticks < step.budget) { return :blocked(step.id) }
+  }
+
+  var repeat: Int = source.grid.cycle
+  while repeat <= 20_000 and steps.any(step => repeat % step.period != 0) {
+    repeat += source.grid.cycle
+  }
+
+  if repeat > 20_000 { return :too_many_starts }
+  delays = played_delays(source, steps, repeat + source.grid.cycle)
+  delay = delays.max() else panic("there's always a start")
+  :found(Worst { start: delays.find(delay) else panic("it's one of them"), delay, repeat })
+}
+
+fn expect_as_played(source: Plan) -> Review {
+  review = Review.of(source)
+  passing = source.programs.map(program => played_pass(source, program))
+  expect granted(review) == source.programs.map(program => played_grants(source, program))
+  expect review.programs.map(it => it.passes) == passing
+  expect review.chains.map(it => it.chain) == source.chains
+  for it in review.chains {
+    outcome = played_outcome(source, it.chain)
+    is_in_time = outcome is :found(worst) and worst.delay <= it.chain.limit
+    expect it.delay == outcome
+    expect it.passes == (is_in_time and it.chain.steps.all(id => passing[id]))
+  }
+
+  review
+}
+
+test "a plan of any size gets the verdicts that playing it does" (seed: u32) {
+  set_time_limit(120s)
+  _ = expect_as_played(random_plan(seed))
+}
+
+test "the random plans reach every verdict, and long chains in long cycles" {
+  set_time_limit(120s)
+  var chains = List<ChainReview>()
+  for seed in 0..300 {
+    chains.append(expect_as_played(random_plan(u32(seed))).chains)
+  }
+
+  expect chains.any(it => it.delay is :no_steps) and chains.any(it => it.delay is :blocked(_))
+  expect chains.any(it => it.delay is :too_many_starts)
+  expect chains.count(it => it.delay is :found(_)) > chains.size / 3
+  expect chains.any(it => it.passes and it.chain.steps.size == 8)
+  expect chains.any(it => it.delay is :found(worst) and worst.start > 1000)
+}
+
+// Two programs that each have a core to themselves.
+fn pair(cycle: Int, periods: [Int]) -> Plan {
+  var made = Plan("Pair", cycle, 2)
+  for id, period in periods {
+    made.put_program(Program { id, name: "{id}", period, budget: 1 })
+    made.paint(id, Span { start: 0, length: cycle }, id)
+  }
+
+  made.add_chain(Chain { name: "Chain", limit: 100_000, steps: [0, 1] })
+  made
+}
+
+test "a chain is followed for 20,000 ticks, and not for one more" {
+  expect expect_as_played(pair(1000, [625, 32])).chains[0].delay
+    is :found(Worst { repeat: 20_000, .. })
+  expect expect_as_played(pair(3, [59, 113])).chains[0].delay == :too_many_starts
+}
+
+test "the largest plan gets the verdicts that playing it does" {
+  set_time_limit(120s)
+  var largest = Plan("Largest", 1000, 8)
+  largest.switch_cost = 50
+  periods = [1000, 625, 800, 500, 400, 250]
+  for id in 0..12 {
+    largest.put_program(Program { id, name: "{id}", period: periods[id % 6], budget: 20 + 5 * id })
+    largest.paint(id % 8, Span { start: 83 * id, length: 300 }, id)
+  }
+
+  for number in 0..8 {
+    steps = List.filled_by(8, step => ProgramId((number + 5 * step) % 12))
+    largest.add_chain(Chain { name: "Chain", limit: 9000, steps })
+  }
+
+  expect expect_as_played(largest).chains
+    .all(it => it.delay is :found(Worst { repeat: 20_000, .. }))
 }
