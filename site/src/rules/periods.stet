@@ -2,6 +2,8 @@
 // period doesn't divide the cycle, they fall differently in each cycle, so they're followed until
 // they line up with it again. A moment here counts ticks from the start of the first cycle.
 
+part proofs/periods
+
 pub type PeriodLength = Int where 1 <= it <= 1000, "A period has 1 to 1000 ticks."
 pub type Budget = Int where 1 <= it <= 1000, "A budget has 1 to 1000 ticks."
 
@@ -23,17 +25,61 @@ pub spec fn ticks_worked(working: Working, from: Int, to: Int) -> Int {
   ticks_worked(working, from, to - 1) + Int(working[(to - 1).floor_mod(working.size)])
 }
 
-// The periods up to the first moment at which they repeat.
-pub fn periods_of(working: Working, length: PeriodLength, budget: Budget) -> List<Period> {
-  claim 1 <= result.size <= working.size and (result.size * length) % working.size == 0
-  claim every number, period in result {
-    period.start == number * length
-      and period.granted == ticks_worked(working, number * length, number * length + length)
-      and (period.run is none) == (period.granted < budget)
-      and if period.run is some(run) {
-        period.start <= run.reads < run.writes <= period.start + length
-      }
+pub spec fn is_multiple(number: Int, unit: Int) -> Bool { unit >= 1 and number % unit == 0 }
+
+// What a program asks for, and the ticks that it's given.
+pub spec data Supply { working: Working, length: PeriodLength, budget: Budget }
+
+// Whether the program reads and writes at these two moments of the period that begins at `start`.
+pub spec fn Supply.runs_from(self, start: Int, reads: Int, writes: Int) -> Bool {
+  start <= reads < writes <= start + @length
+    and ticks_worked(@working, start, reads) == 0
+    and ticks_worked(@working, start, reads + 1) == 1
+    and ticks_worked(@working, start, writes - 1) == @budget - 1
+    and ticks_worked(@working, start, writes) == @budget
+}
+
+// The same, in whichever period of whichever cycle.
+pub spec fn Supply.runs(self, reads: Int, writes: Int) -> Bool {
+  reads >= 0 and @runs_from(reads / @length * @length, reads, writes)
+}
+
+pub spec fn Supply.granted_in(self, number: Int) -> Int {
+  ticks_worked(@working, number * @length, number * @length + @length)
+}
+
+pub spec fn Supply.is_always_served(self) -> Bool {
+  every number: Int {
+    if number >= 0 { @granted_in(number) >= @budget }
   }
+}
+
+pub spec fn Supply.is_never_served(self) -> Bool {
+  every number: Int {
+    if number >= 0 { @granted_in(number) < @budget }
+  }
+}
+
+// Whether a period and a cycle both begin at this moment.
+pub spec fn Supply.lines_up(self, moment: Int) -> Bool {
+  moment % @length == 0 and moment % @working.size == 0
+}
+
+// Whether these are the periods up to the first moment at which they repeat.
+pub spec fn Supply.has_periods(self, periods: [Period]) -> Bool {
+  1 <= periods.size <= @working.size
+    and (periods.size * @length) % @working.size == 0
+    and every number in 1..periods.size { not is_multiple(number * @length, @working.size) }
+    and every number, period in periods {
+      period.start == number * @length
+        and period.granted == @granted_in(number)
+        and (period.run is none) == (period.granted < @budget)
+        and if period.run is some(run) { @runs_from(number * @length, run.reads, run.writes) }
+    }
+}
+
+pub fn periods_of(working: Working, length: PeriodLength, budget: Budget) -> List<Period> {
+  claim Supply { working, length, budget }.has_periods(result)
 
   count = repeats_to_align(length, working.size)
   List.filled_by(count, number => measure(working, number * length, length, budget))
@@ -43,6 +89,7 @@ pub fn periods_of(working: Working, length: PeriodLength, budget: Budget) -> Lis
 pub fn repeats_to_align(length: Int, other: Int) -> Int {
   require length >= 1 and other >= 1
   claim 1 <= result <= other and (result * length) % other == 0
+  claim every count in 1..result { not is_multiple(count * length, other) }
 
   for count in 1..other {
     if (count * length) % other == 0 { return count }
@@ -56,11 +103,7 @@ fn measure(working: Working, start: Int, length: PeriodLength, budget: Budget) -
   claim result.start == start and result.granted == ticks_worked(working, start, start + length)
   claim (result.run is none) == (result.granted < budget)
   claim if result.run is some(run) {
-    start <= run.reads < run.writes <= start + length
-      and ticks_worked(working, start, run.reads) == 0
-      and ticks_worked(working, start, run.reads + 1) == 1
-      and ticks_worked(working, start, run.writes - 1) == budget - 1
-      and ticks_worked(working, start, run.writes) == budget
+    Supply { working, length, budget }.runs_from(start, run.reads, run.writes)
   }
 
   var granted = 0, reads = start, writes = start
@@ -79,24 +122,4 @@ fn measure(working: Working, start: Int, length: PeriodLength, budget: Budget) -
   }
 
   Period { start, granted, run: if granted >= budget { Run { reads, writes } } else { none } }
-}
-
-// Every later period, however far ahead, grants what one of the first `count` does.
-pub proof fn periods_repeat(working: Working, length: PeriodLength, count: Int, number: Int) {
-  require count >= 1 and (count * length) % working.size == 0 and number >= 0
-  claim ticks_worked(working, number * length, number * length + length)
-    == ticks_worked(working, (number % count) * length, (number % count) * length + length)
-
-  start = (number % count) * length
-  cycles = (number / count) * ((count * length) / working.size)
-  prove number * length == start + cycles * working.size
-  work_repeats(working, start, start + length, cycles)
-}
-
-proof fn work_repeats(working: Working, from: Int, to: Int, cycles: Int) {
-  decreases to - from
-  claim ticks_worked(working, from + cycles * working.size, to + cycles * working.size)
-    == ticks_worked(working, from, to)
-
-  if from < to { work_repeats(working, from, to - 1, cycles) }
 }

@@ -2,9 +2,9 @@
 import ./clashes { clashes_of, is_among, is_on_two_cores }
 import ./delays { Worst, delay_at, worst_of }
 import ./grid { Grid, ProgramId, Span }
-import ./periods { Period, Working, periods_of, periods_repeat, ticks_worked }
+import ./periods { Period, Supply, Working, listed_periods_decide, periods_of }
 import ./plan { Chain, Plan, Program }
-import ./rhythm { Rhythm }
+import ./rhythm { Rhythm, periods_give_rhythm }
 import ./windows { SwitchCost, Window, windows_of, working_ticks, works_at }
 
 pub data ProgramReview {
@@ -50,68 +50,53 @@ pub fn Review.of(plan: Plan) -> Review {
   Review { windows: windows_of(plan.grid, plan.switch_cost), programs, chains }
 }
 
-spec fn granted_in(working: Working, program: Program, number: Int) -> Int {
-  ticks_worked(working, number * program.period, number * program.period + program.period)
-}
-
-spec fn always_gets_budget(working: Working, program: Program) -> Bool {
-  every number: Int {
-    if number >= 0 { granted_in(working, program, number) >= program.budget }
-  }
+// The ticks that the paint gives a program, after switching.
+pub spec fn supply_of(grid: Grid, cost: SwitchCost, program: Program) -> Supply {
+  working = range_list(0, grid.cycle).map(tick => works_at(grid, cost, program.id, tick))
+  Supply { working, length: program.period, budget: program.budget }
 }
 
 // A program passes just if it gets its budget in every period, and is never on two cores at once.
+pub spec fn should_pass(grid: Grid, cost: SwitchCost, program: Program) -> Bool {
+  supply_of(grid, cost, program).is_always_served()
+    and every tick in 0..grid.cycle { not is_on_two_cores(grid, program.id, tick) }
+}
+
 pub spec fn is_right(review: ProgramReview, grid: Grid, cost: SwitchCost) -> Bool {
-  id = review.program.id
-  is_alone = every tick in 0..grid.cycle { not is_on_two_cores(grid, id, tick) }
-  review.working.size == grid.cycle
-    and every tick in 0..grid.cycle { review.working[tick] == works_at(grid, cost, id, tick) }
+  supply = supply_of(grid, cost, review.program)
+  review.working == supply.working
+    and supply.has_periods(review.periods)
+    and (review.rhythm is none) == supply.is_never_served()
+    and if review.rhythm is some(found) { found.follows(supply) }
     and every tick in 0..grid.cycle {
-      is_among(review.clashes, tick) == is_on_two_cores(grid, id, tick)
+      is_among(review.clashes, tick) == is_on_two_cores(grid, review.program.id, tick)
     }
-    and review.passes == (is_alone and always_gets_budget(review.working, review.program))
+    and review.passes == should_pass(grid, cost, review.program)
 }
 
 pub fn review_program(grid: Grid, cost: SwitchCost, program: Program) -> ProgramReview {
   claim result.program == program and is_right(result, grid, cost)
 
   working = working_ticks(grid, cost, program.id)
+  spec supply = supply_of(grid, cost, program)
+  prove working == supply.working
   periods = periods_of(working, program.period, program.budget)
+  proof listed_periods_decide(supply, periods)
+  found = Rhythm.of(periods, program.period)
+  prove if found is some(it) { it.follows(supply) } by {
+    if found is some(it) { periods_give_rhythm(supply, periods, it) }
+  }
+
   clashes = clashes_of(grid, program.id)
-  passes = is_served(periods, program.budget) and clashes.is_empty()
-  proof listed_periods_decide(working, program, periods)
   prove if clashes.first() is some(clash) { is_on_two_cores(grid, program.id, clash.start) }
-
-  ProgramReview {
-    program,
-    working,
-    rhythm: Rhythm.of(periods, program.period),
-    periods,
-    clashes,
-    passes,
-  }
-}
-
-fn is_served(periods: [Period], budget: Int) -> Bool {
-  periods.all(period => period.granted >= budget)
-}
-
-proof fn listed_periods_decide(working: Working, program: Program, periods: [Period]) {
-  require 1 <= periods.size <= working.size and (periods.size * program.period) % working.size == 0
-  require every number, period in periods { period.granted == granted_in(working, program, number) }
-  claim is_served(periods, program.budget) == always_gets_budget(working, program)
-
-  prove every number: Int {
-    if number >= 0 {
-      granted_in(working, program, number) == periods[number % periods.size].granted
-    }
-  } by {
-    periods_repeat(working, program.period, periods.size, number)
-  }
+  passes = periods.all(period => period.granted >= program.budget) and clashes.is_empty()
+  ProgramReview { program, working, periods, rhythm: found, clashes, passes }
 }
 
 // The first of the periods that grant the least.
 pub fn ProgramReview.leanest(self) -> Period {
+  claim @periods.has(result) and every period in @periods { result.granted <= period.granted }
+
   @periods.min_by(period => period.granted) else panic("there's always a period")
 }
 

@@ -1,12 +1,37 @@
 // When a program reads and writes, for all time: a list of runs that repeats.
-import ./periods { Period, PeriodLength, Run }
+import ./periods {
+  Period, PeriodLength, Run, Supply, no_sooner_line_up, run_is_listed, runs_repeat,
+}
+
+part proofs/rhythm
 
 pub type Rhythm { pub readonly repeat: Int, pub readonly runs: List<Run> }
   claim @runs.size >= 1
   claim every run in @runs { 0 <= run.reads < run.writes <= @repeat }
   claim every later in 0..@runs.size {
-    every earlier in 0..later { @runs[earlier].reads < @runs[later].reads }
+    every earlier in 0..later { @runs[earlier].writes <= @runs[later].reads }
   }
+
+// Whether these are just the program's runs, up to the first moment at which they repeat.
+pub spec fn Rhythm.follows(self, supply: Supply) -> Bool {
+  supply.lines_up(@repeat)
+    and every moment in 1..@repeat { not supply.lines_up(moment) }
+    and every run in @runs { supply.runs(run.reads, run.writes) }
+    and every reads in 0..@repeat {
+      every writes in reads..=reads + supply.length {
+        if supply.runs(reads, writes) {
+          any run in @runs { run.reads == reads and run.writes == writes }
+        }
+      }
+    }
+}
+
+// Data that's ready at some moment is written by the first run to finish of those that read it.
+pub spec fn passes_on(supply: Supply, ready: Int, written: Int) -> Bool {
+  any reads in ready..written { supply.runs(reads, written) } and every sooner in ready..written {
+    every reads in ready..sooner { not supply.runs(reads, sooner) }
+  }
+}
 
 // Returns none if the program never completes a run.
 pub fn Rhythm.of(periods: [Period], length: PeriodLength) -> Rhythm? {
@@ -58,9 +83,4 @@ pub fn Rhythm.next_run(self, ready: Int) -> Run {
   run = @runs[if is_too_late { 0 } else { missed }]
   shift = ready - phase + if is_too_late { @repeat } else { 0 }
   Run { reads: shift + run.reads, writes: shift + run.writes }
-}
-
-pub proof fn passing_repeats(rhythm: Rhythm, ready: Int, shift: Int) {
-  require ready >= 0 and shift >= 0 and shift % rhythm.repeat == 0
-  claim rhythm.passed_on(ready + shift) == rhythm.passed_on(ready) + shift
 }

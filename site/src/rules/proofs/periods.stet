@@ -1,0 +1,95 @@
+part of periods
+
+pub proof fn listed_periods_decide(supply: Supply, periods: [Period]) {
+  require supply.has_periods(periods)
+  claim supply.is_always_served() == periods.all(period => period.granted >= supply.budget)
+  claim supply.is_never_served() == every period in periods { period.run is none }
+
+  prove every number: Int {
+    if number >= 0 {
+      supply.granted_in(number) == periods[number % periods.size].granted
+    }
+  } by {
+    periods_repeat(supply, periods, number)
+  }
+}
+
+// Every later period, however far ahead, grants what one of the listed ones does.
+proof fn periods_repeat(supply: Supply, periods: [Period], number: Int) {
+  require supply.has_periods(periods) and number >= 0
+  claim supply.granted_in(number) == periods[number % periods.size].granted
+
+  (count, length, cycle) = (periods.size, supply.length, supply.working.size)
+  start = (number % count) * length
+  cycles = (number / count) * ((count * length) / cycle)
+  prove number * length == start + cycles * cycle
+  work_repeats(supply.working, start, start + length, cycles)
+}
+
+proof fn work_repeats(working: Working, from: Int, to: Int, cycles: Int) {
+  decreases to - from
+  claim ticks_worked(working, from + cycles * working.size, to + cycles * working.size)
+    == ticks_worked(working, from, to)
+
+  if from < to { work_repeats(working, from, to - 1, cycles) }
+}
+
+proof fn work_grows(working: Working, from: Int, sooner: Int, later: Int) {
+  decreases later - sooner
+  claim if sooner <= later {
+    ticks_worked(working, from, sooner) <= ticks_worked(working, from, later)
+  }
+
+  if sooner < later { work_grows(working, from, sooner, later - 1) }
+}
+
+pub proof fn runs_repeat(supply: Supply, repeat: Int, times: Int, reads: Int, writes: Int) {
+  require repeat >= 1 and supply.lines_up(repeat) and times >= 0 and reads >= 0
+  claim supply.runs(reads + times * repeat, writes + times * repeat) == supply.runs(reads, writes)
+
+  (working, length, shift) = (supply.working, supply.length, times * repeat)
+  start = reads / length * length
+  (cycles, periods) = (times * (repeat / working.size), times * (repeat / length))
+  prove shift == cycles * working.size
+  prove shift == periods * length
+  prove (reads + shift) / length == reads / length + periods
+  prove (reads + shift) / length * length == start + shift
+  work_repeats(working, start, reads, cycles)
+  work_repeats(working, start, reads + 1, cycles)
+  work_repeats(working, start, writes - 1, cycles)
+  work_repeats(working, start, writes, cycles)
+}
+
+// A period has no run but the one that's listed for it.
+pub proof fn run_is_listed(supply: Supply, periods: [Period], reads: Int, writes: Int) {
+  require supply.has_periods(periods) and reads < periods.size * supply.length
+  require supply.runs(reads, writes)
+  claim any period in periods {
+    period.run is some(run) and run.reads == reads and run.writes == writes
+  }
+
+  (working, number) = (supply.working, reads / supply.length)
+  start = number * supply.length
+  prove 0 <= number < periods.size
+  work_grows(working, start, writes, start + supply.length)
+  prove periods[number].run is not none
+  if periods[number].run is some(run) {
+    work_grows(working, start, reads + 1, run.reads)
+    work_grows(working, start, run.reads + 1, reads)
+    work_grows(working, start, writes, run.writes - 1)
+    work_grows(working, start, run.writes, writes - 1)
+    prove run.reads == reads and run.writes == writes
+  }
+}
+
+pub proof fn no_sooner_line_up(supply: Supply, periods: [Period], moment: Int) {
+  require supply.has_periods(periods) and 1 <= moment < periods.size * supply.length
+  claim not supply.lines_up(moment)
+
+  count = moment / supply.length
+  if moment % supply.length == 0 {
+    prove moment == count * supply.length
+    prove 1 <= count < periods.size
+    prove not is_multiple(count * supply.length, supply.working.size)
+  }
+}

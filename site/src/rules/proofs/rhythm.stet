@@ -1,0 +1,77 @@
+part of rhythm
+
+pub proof fn passing_repeats(rhythm: Rhythm, ready: Int, shift: Int) {
+  require ready >= 0 and shift >= 0 and shift % rhythm.repeat == 0
+  claim rhythm.passed_on(ready + shift) == rhythm.passed_on(ready) + shift
+}
+
+pub proof fn periods_give_rhythm(supply: Supply, periods: [Period], rhythm: Rhythm) {
+  require supply.has_periods(periods)
+  require rhythm.repeat == periods.size * supply.length
+  require rhythm.runs == periods.filter_map(period => period.run)
+  claim rhythm.follows(supply)
+
+  prove every moment in 1..rhythm.repeat { not supply.lines_up(moment) } by {
+    no_sooner_line_up(supply, periods, moment)
+  }
+
+  prove every number, period in periods {
+    if period.run is some(run) { supply.runs(run.reads, run.writes) }
+  } by {
+    if period.run is some(run) { prove run.reads / supply.length == number }
+  }
+
+  prove every run in rhythm.runs { supply.runs(run.reads, run.writes) }
+
+  prove every reads in 0..rhythm.repeat {
+    every writes in reads..=reads + supply.length {
+      if supply.runs(reads, writes) {
+        any run in rhythm.runs { run.reads == reads and run.writes == writes }
+      }
+    }
+  } by {
+    run_is_listed(supply, periods, reads, writes)
+  }
+}
+
+// What the rhythm works out is the one moment at which the program passes the data on.
+pub proof fn passing_is_exact(supply: Supply, rhythm: Rhythm, ready: Int, written: Int) {
+  require rhythm.follows(supply) and ready >= 0
+  claim passes_on(supply, ready, written) == (written == rhythm.passed_on(ready))
+
+  next_run_happens(supply, rhythm, ready)
+  prove every sooner in ready..rhythm.passed_on(ready) {
+    every reads in ready..sooner { not supply.runs(reads, sooner) }
+  } by {
+    no_run_is_sooner(supply, rhythm, ready, reads, sooner)
+  }
+}
+
+proof fn next_run_happens(supply: Supply, rhythm: Rhythm, ready: Int) {
+  require rhythm.follows(supply) and ready >= 0
+  claim any reads in ready..rhythm.passed_on(ready) { supply.runs(reads, rhythm.passed_on(ready)) }
+
+  phase = ready % rhythm.repeat
+  found = rhythm.runs.find_where(run => run.reads >= phase)
+  run = rhythm.runs[found else 0]
+  repeats = ready / rhythm.repeat + Int(found is none)
+  shift = repeats * rhythm.repeat
+  runs_repeat(supply, rhythm.repeat, repeats, run.reads, run.writes)
+  prove rhythm.passed_on(ready) == run.writes + shift
+  prove ready <= run.reads + shift < rhythm.passed_on(ready)
+  prove supply.runs(run.reads + shift, rhythm.passed_on(ready))
+}
+
+proof fn no_run_is_sooner(supply: Supply, rhythm: Rhythm, ready: Int, reads: Int, writes: Int) {
+  require rhythm.follows(supply) and 0 <= ready <= reads
+  claim if supply.runs(reads, writes) { rhythm.passed_on(ready) <= writes }
+
+  if not supply.runs(reads, writes) { return }
+  repeats = reads / rhythm.repeat
+  shift = repeats * rhythm.repeat
+  runs_repeat(supply, rhythm.repeat, repeats, reads - shift, writes - shift)
+  prove supply.runs(reads - shift, writes - shift)
+  prove any run in rhythm.runs { run.reads == reads - shift and run.writes == writes - shift }
+  begun = ready - ready % rhythm.repeat
+  prove shift == begun or shift >= begun + rhythm.repeat
+}
