@@ -3,8 +3,10 @@
 // A sensor may change at any instant of a tick. A program that reads as that tick begins has just
 // missed it, so the change is ready only from the next tick, but its delay counts from this one.
 // That way, rounding to whole ticks never makes a delay look shorter.
-import ./periods { Run, repeats_to_align }
+import ./periods { Run, is_multiple, repeats_to_align }
 import ./rhythm { Rhythm, passing_repeats }
+
+part proofs/delays
 
 // Every start is tried after each stroke of paint, so there has to be a limit on how many there
 // are.
@@ -25,6 +27,11 @@ pub spec fn delay_at(chain: [Rhythm], start: Int) -> Int {
   require start >= 0
 
   arrival(chain, chain.size, start + 1) - start
+}
+
+// Whether every program of the chain is as it was at tick 0.
+pub spec fn repeats_at(chain: [Rhythm], moment: Int) -> Bool {
+  every program in chain { is_multiple(moment, program.repeat) }
 }
 
 // The run of each program that carries a change made during the tick `start`.
@@ -57,6 +64,12 @@ pub fn delay_from(chain: [Rhythm], start: Int) -> Int {
 
 // Of starts that tie, this gives the earliest. It gives none if there are too many to try.
 pub fn worst_of(chain: [Rhythm]) -> Worst? {
+  claim (result is none) == every moment in 1..=max_starts { not repeats_at(chain, moment) }
+  claim if result is some(worst) {
+    repeats_at(chain, worst.repeat)
+      and every moment in 1..worst.repeat { not repeats_at(chain, moment) }
+  }
+
   claim if result is some(worst) {
     0 <= worst.start < worst.repeat
       and delay_at(chain, worst.start) == worst.delay
@@ -90,39 +103,29 @@ pub fn worst_of(chain: [Rhythm]) -> Worst? {
 }
 
 fn common_repeat(chain: [Rhythm]) -> Int? {
-  claim if result is some(repeat) {
-    repeat >= 1 and every program in chain { repeat % program.repeat == 0 }
+  claim if result is some(repeat) { 1 <= repeat <= max_starts and repeats_at(chain, repeat) }
+  claim every moment in 1..=max_starts {
+    if repeats_at(chain, moment) { result is some(repeat) and repeat <= moment }
   }
 
   var repeat = 1
-  for program in chain {
+  for step, program in chain {
+    invariant 1 <= repeat <= max_starts
+    invariant every done in 0..step { is_multiple(repeat, chain[done].repeat) }
+    invariant every moment in 1..=max_starts {
+      if repeats_at(chain, moment) { is_multiple(moment, repeat) }
+    }
+
     times = repeats_to_align(repeat, program.repeat)
+    prove every moment in 1..=max_starts {
+      if repeats_at(chain, moment) { is_multiple(moment, times * repeat) }
+    } by {
+      least_divides(repeat, program.repeat, times, moment)
+    }
 
     repeat = times * repeat
     if repeat > max_starts { return none }
   }
 
   repeat
-}
-
-proof fn delays_repeat(chain: [Rhythm], repeat: Int, start: Int) {
-  require start >= 0 and repeat >= 1 and every program in chain { repeat % program.repeat == 0 }
-  claim delay_at(chain, start) == delay_at(chain, start % repeat)
-
-  shift = (start / repeat) * repeat
-
-  arrivals_repeat(chain, chain.size, start % repeat + 1, shift)
-}
-
-proof fn arrivals_repeat(chain: [Rhythm], steps: Int, ready: Int, shift: Int) {
-  require 0 <= steps <= chain.size and ready >= 0 and shift >= 0
-  require every program in chain { shift % program.repeat == 0 }
-  decreases steps
-  claim arrival(chain, steps, ready + shift) == arrival(chain, steps, ready) + shift
-
-  // The data reaches the last program just `shift` later, and so leaves it just `shift` later.
-  if steps > 0 {
-    arrivals_repeat(chain, steps - 1, ready, shift)
-    passing_repeats(chain[steps - 1], arrival(chain, steps - 1, ready), shift)
-  }
 }
