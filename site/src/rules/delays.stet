@@ -66,7 +66,8 @@ pub fn delay_from(chain: [Rhythm], start: Int) -> Int {
 pub fn worst_of(chain: [Rhythm]) -> Worst? {
   claim (result is none) == every moment in 1..=max_starts { not repeats_at(chain, moment) }
   claim if result is some(worst) {
-    repeats_at(chain, worst.repeat)
+    worst.repeat <= max_starts
+      and repeats_at(chain, worst.repeat)
       and every moment in 1..worst.repeat { not repeats_at(chain, moment) }
   }
 

@@ -1,11 +1,16 @@
 // The verdicts on a plan. Every figure that the page shows comes from here.
+import ./arriving {
+  follow_in_order, is_always_within, is_too_long, is_worst, limits_are_exact, rhythms_are_exact,
+}
 import ./clashes { clashes_of, is_among, is_on_two_cores }
-import ./delays { Worst, delay_at, worst_of }
+import ./delays { Worst, worst_of }
 import ./grid { Grid, ProgramId, Span }
 import ./periods { Period, Supply, Working, listed_periods_decide, periods_of }
-import ./plan { Chain, Plan, Program }
+import ./plan { Chain, Plan, Program, is_listed }
 import ./rhythm { Rhythm, periods_give_rhythm }
-import ./windows { SwitchCost, Window, windows_of, working_ticks, works_at }
+import ./windows {
+  SwitchCost, Window, are_windows_of, is_worked, windows_of, working_ticks, works_at,
+}
 
 pub data ProgramReview {
   program: Program,
@@ -29,10 +34,7 @@ pub data ChainReview {
 pub data Review { windows: List<Window>, programs: List<ProgramReview>, chains: List<ChainReview> }
 
 pub fn Review.of(plan: Plan) -> Review {
-  claim result.programs.size == plan.programs.size
-  claim every index, it in result.programs {
-    it.program == plan.programs[index] and is_right(it, plan.grid, plan.switch_cost)
-  }
+  claim result.is_of(plan)
 
   // Whatever is painted on two cores at once is flagged at that tick, and fails.
   claim every id: ProgramId {
@@ -46,8 +48,22 @@ pub fn Review.of(plan: Plan) -> Review {
   }
 
   programs = plan.programs.map(program => review_program(plan.grid, plan.switch_cost, program))
-  chains = plan.chains.map(chain => review_chain(chain, programs))
+  chains = List.filled_by(plan.chains.size, index => review_chain(plan, index, programs))
   Review { windows: windows_of(plan.grid, plan.switch_cost), programs, chains }
+}
+
+// Every window, program and chain of the plan is there, and each has the right verdict.
+pub spec fn Review.is_of(self, plan: Plan) -> Bool {
+  are_windows_of(plan.grid, plan.switch_cost, @windows)
+    and are_reviews_of(@programs, plan)
+    and @chains.size == plan.chains.size
+    and every index, it in @chains { it.chain == plan.chains[index] and is_chain_right(it, plan) }
+}
+
+spec fn are_reviews_of(programs: [ProgramReview], plan: Plan) -> Bool {
+  programs.size == plan.programs.size and every index, it in programs {
+    it.program == plan.programs[index] and is_right(it, plan.grid, plan.switch_cost)
+  }
 }
 
 // The ticks that the paint gives a program, after switching.
@@ -101,35 +117,81 @@ pub fn ProgramReview.leanest(self) -> Period {
 }
 
 pub fn review_for(programs: [ProgramReview], id: ProgramId) -> read ProgramReview {
+  claim result.program.id == id and any it in programs { identical(it, result) }
+
   programs.first_where(it => it.program.id == id) else panic("no program has this id")
 }
 
-// A delay can't be relied on while one of its programs fails, so the chain then fails too.
-fn review_chain(chain: Chain, programs: [ProgramReview]) -> ChainReview {
-  claim if result.passes {
-    result.rhythms.size == chain.steps.size and every start: Int {
-      if start >= 0 { delay_at(result.rhythms, start) <= chain.limit }
-    }
+spec fn program_of(plan: Plan, id: ProgramId) -> Program {
+  require is_listed(plan.programs, id)
+  claim result.id == id and every program in plan.programs {
+    if program.id == id { program == result }
   }
 
-  claim if result.delay is :found(worst) {
-    worst.start >= 0 and delay_at(result.rhythms, worst.start) == worst.delay and every start: Int {
-      if start >= 0 { delay_at(result.rhythms, start) <= worst.delay }
-    }
+  plan.programs[plan.programs.find_where(program => program.id == id) else 0]
+}
+
+// The cases of `delay` rule each other out, so a chain that should get a delay does.
+pub spec fn is_chain_right(review: ChainReview, plan: Plan) -> Bool {
+  (ids, limit) = (review.chain.steps, review.chain.limit)
+  if not every id in ids { is_listed(plan.programs, id) } { return false }
+  steps = ids.map(id => supply_of(plan.grid, plan.switch_cost, program_of(plan, id)))
+  is_blocked = any step in steps { step.is_never_served() }
+  is_followed = not steps.is_empty() and not is_blocked and not is_too_long(steps)
+  has_right_delay = match review.delay {
+    :no_steps => steps.is_empty()
+    :blocked(by) => any at, id in ids { id == by and steps[at].is_never_served() }
+    :too_many_starts => not steps.is_empty() and not is_blocked and is_too_long(steps)
+    :found(worst) =>
+      is_followed and is_worst(steps, worst) and follow_in_order(review.rhythms, steps)
   }
 
-  claim if result.passes {
-    every id in chain.steps { review_for(programs, id).passes }
+  // A delay can't be relied on while one of its programs fails, so the chain then fails too.
+  is_sound = every id in ids {
+    should_pass(plan.grid, plan.switch_cost, program_of(plan, id))
   }
 
+  has_right_delay and review.passes == (is_followed and is_sound and is_always_within(steps, limit))
+}
+
+fn review_chain(plan: Plan, index: Int, programs: [ProgramReview]) -> ChainReview {
+  require 0 <= index < plan.chains.size
+  proved require are_reviews_of(programs, plan)
+  claim result.chain == plan.chains[index] and is_chain_right(result, plan)
+
+  chain = plan.chains[index]
+  spec steps = chain.steps.map(id => supply_of(plan.grid, plan.switch_cost, program_of(plan, id)))
   if chain.steps.is_empty() { return ChainReview { chain, delay: :no_steps } }
-  var rhythms = List<Rhythm>()
-  for id in chain.steps {
-    step = review_for(programs, id).rhythm else return ChainReview { chain, delay: :blocked(id) }
-    rhythms.push(step)
+  var rhythms = List<Rhythm>(), is_sound = true
+  for at, id in chain.steps {
+    invariant rhythms.size == at
+    invariant every done in 0..at {
+      rhythms[done].follows(steps[done]) and not steps[done].is_never_served()
+    }
+
+    invariant is_sound == every done in 0..at {
+      should_pass(plan.grid, plan.switch_cost, program_of(plan, chain.steps[done]))
+    }
+
+    step = review_for(programs, id)
+    prove step.program == program_of(plan, id) and is_right(step, plan.grid, plan.switch_cost)
+    prove steps[at] == supply_of(plan.grid, plan.switch_cost, step.program)
+    rhythms.push(step.rhythm else return ChainReview { chain, delay: :blocked(id) })
+    is_sound = is_sound and step.passes
   }
 
+  proof rhythms_are_exact(rhythms, steps)
   worst = worst_of(rhythms) else return ChainReview { chain, delay: :too_many_starts }
-  passes = worst.delay <= chain.limit and chain.steps.all(id => review_for(programs, id).passes)
-  ChainReview { chain, rhythms, delay: :found(worst), passes }
+  proof limits_are_exact(rhythms, steps, worst.delay)
+  proof limits_are_exact(rhythms, steps, worst.delay - 1)
+  proof limits_are_exact(rhythms, steps, chain.limit)
+  prove is_worst(steps, worst)
+  prove is_always_within(steps, chain.limit) == (worst.delay <= chain.limit)
+  prove not is_too_long(steps)
+  ChainReview {
+    chain,
+    rhythms,
+    delay: :found(worst),
+    passes: is_sound and worst.delay <= chain.limit,
+  }
 }
