@@ -4,7 +4,7 @@
 // missed it, so the change is ready only from the next tick, but its delay counts from this one.
 // That way, rounding to whole ticks never makes a delay look shorter.
 import ./periods { Run, is_multiple, repeats_to_align }
-import ./rhythm { Rhythm, passing_repeats }
+import ./rhythm { Rhythm, max_repeat, passing_repeats }
 
 part proofs/delays
 
@@ -18,7 +18,7 @@ pub data Worst { start: Int, delay: Int, repeat: Int }
 pub spec fn arrival(chain: [Rhythm], steps: Int, ready: Int) -> Int {
   require 0 <= steps <= chain.size and ready >= 0
   decreases steps
-  claim result >= ready
+  claim ready <= result <= ready + steps * 2 * max_repeat
 
   if steps == 0 { ready } else { chain[steps - 1].passed_on(arrival(chain, steps - 1, ready)) }
 }
@@ -46,6 +46,7 @@ pub fn journey(chain: [Rhythm], start: Int) -> List<Run> {
   var runs = List<Run>(), ready = start + 1
   for step, program in chain {
     invariant runs.size == step and ready == arrival(chain, step, start + 1)
+    invariant start < ready <= start + 1 + step * 2 * max_repeat
 
     run = program.next_run(ready)
     ready = run.writes

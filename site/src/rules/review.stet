@@ -8,9 +8,7 @@ import ./grid { Grid, ProgramId, Span }
 import ./periods { Period, Supply, Working, listed_periods_decide, periods_of }
 import ./plan { Chain, Plan, Program, is_listed }
 import ./rhythm { Rhythm, periods_give_rhythm }
-import ./windows {
-  SwitchCost, Window, are_windows_of, is_worked, windows_of, working_ticks, works_at,
-}
+import ./windows { SwitchCost, Window, are_windows_of, windows_of, working_ticks, works_at }
 
 pub data ProgramReview {
   program: Program,
@@ -35,6 +33,8 @@ pub data Review { windows: List<Window>, programs: List<ProgramReview>, chains: 
 
 pub fn Review.of(plan: Plan) -> Review {
   claim result.is_of(plan)
+  claim never panics
+  claim terminates
 
   // Whatever is painted on two cores at once is flagged at that tick, and fails.
   claim every id: ProgramId {
@@ -173,6 +173,7 @@ fn review_chain(plan: Plan, index: Int, programs: [ProgramReview]) -> ChainRevie
       should_pass(plan.grid, plan.switch_cost, program_of(plan, chain.steps[done]))
     }
 
+    prove any it in programs { it.program.id == id }
     step = review_for(programs, id)
     prove step.program == program_of(plan, id) and is_right(step, plan.grid, plan.switch_cost)
     prove steps[at] == supply_of(plan.grid, plan.switch_cost, step.program)

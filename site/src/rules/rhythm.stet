@@ -5,8 +5,11 @@ import ./periods {
 
 part proofs/rhythm
 
+// A period of 1000 ticks, repeated once for each tick of the longest cycle.
+pub const max_repeat = 1_000_000
+
 pub type Rhythm { pub readonly repeat: Int, pub readonly runs: List<Run> }
-  claim @runs.size >= 1
+  claim @runs.size >= 1 and 1 <= @repeat <= max_repeat
   claim every run in @runs { 0 <= run.reads < run.writes <= @repeat }
   claim every later in 0..@runs.size {
     every earlier in 0..later { @runs[earlier].writes <= @runs[later].reads }
@@ -35,6 +38,7 @@ pub spec fn passes_on(supply: Supply, ready: Int, written: Int) -> Bool {
 
 // Returns none if the program never completes a run.
 pub fn Rhythm.of(periods: [Period], length: PeriodLength) -> Rhythm? {
+  proved require periods.size <= 1000
   proved require every number, period in periods {
     if period.run is some(run) {
       number * length <= run.reads < run.writes <= number * length + length
@@ -61,7 +65,7 @@ pub fn Rhythm.of(periods: [Period], length: PeriodLength) -> Rhythm? {
 // at or after that moment, which may be in the next repeat.
 pub spec fn Rhythm.passed_on(self, ready: Int) -> Int {
   require ready >= 0
-  claim result > ready
+  claim ready < result <= ready + 2 * @repeat
 
   phase = ready % @repeat
   match @runs.find_where(run => run.reads >= phase) {
