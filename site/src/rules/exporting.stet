@@ -1,8 +1,10 @@
 // The table of windows, as it's shown and as it's exported.
 import csv
 import fields
-import ./plan { Plan }
-import ./review { Review, review_for }
+import ./clashes { is_on_two_cores }
+import ./plan { Plan, Program }
+import ./review { Review, review_for, should_pass }
+import ./windows { Window, work_agrees, works_at }
 import ./words
 
 // Cores count from 1, as they do on the page. `check` is the verdict on the window's program, so
@@ -22,22 +24,85 @@ pub data WindowRow {
 
 pub WindowRow is fields.Fields
 
-pub fn rows_of(plan: Plan, review: Review) -> List<WindowRow> {
-  review.windows.map(window => {
-    verdict = review_for(review.programs, window.program)
-    WindowRow {
-      core: window.core + 1,
-      program: verdict.program.name,
-      program_id: window.program,
-      start: window.span.start,
-      length: window.span.length,
-      switching: window.switching,
-      working: window.working(),
-      wraps: window.span.end() > plan.grid.cycle,
-      passes: verdict.passes,
-      check: check_text(verdict.passes, not verdict.clashes.is_empty()),
+// A row's working ticks follow its switch, and may go on after the end of the cycle.
+spec fn WindowRow.works_in(self, tick: Int, cycle: Int) -> Bool {
+  (from, to) = (@start + @switching, @start + @switching + @working)
+  from <= tick < to or from <= tick + cycle < to
+}
+
+spec fn is_granted(rows: [WindowRow], name: Str, tick: Int, cycle: Int) -> Bool {
+  any row in rows { row.program == name and row.works_in(tick, cycle) }
+}
+
+spec fn WindowRow.shows(self, window: Window, cycle: Int) -> Bool {
+  (@core, @program_id) == (window.core + 1, window.program)
+    and @start == window.span.start
+    and @length == window.span.length
+    and @switching == window.switching
+    and @switching + @working == @length
+    and @wraps == (@start + @length > cycle)
+}
+
+spec fn WindowRow.speaks_for(self, program: Program, plan: Plan) -> Bool {
+  passes = should_pass(plan.grid, plan.switch_cost, program)
+  clashes = any tick in 0..plan.grid.cycle { is_on_two_cores(plan.grid, program.id, tick) }
+  (@program == program.name) == (@program_id == program.id)
+    and if @program_id == program.id {
+      @passes == passes and (@check == "Passes") == passes and (@check == "On two cores") == clashes
     }
-  })
+}
+
+pub fn rows_of(plan: Plan, review: Review) -> List<WindowRow> {
+  claim result.size == review.windows.size
+  claim every at, row in result { row.shows(review.windows[at], plan.grid.cycle) }
+  claim if review.is_of(plan) {
+    every row in result {
+      every program in plan.programs { row.speaks_for(program, plan) }
+    }
+  }
+
+  // Someone who has only the table, and goes by names, finds the ticks that decided each budget.
+  claim every program in plan.programs {
+    every tick in 0..plan.grid.cycle {
+      if review.is_of(plan) {
+        is_granted(result, program.name, tick, plan.grid.cycle)
+          == works_at(plan.grid, plan.switch_cost, program.id, tick)
+      }
+    }
+  } by {
+    work_agrees(plan.grid, plan.switch_cost, review.windows, program.id, tick)
+    prove every at, window in review.windows {
+      (window.program == program.id and window.works_in(tick, plan.grid.cycle))
+        == (result[at].program == program.name and result[at].works_in(tick, plan.grid.cycle))
+    }
+  }
+
+  review.windows.map(window => row_of(plan, review, window))
+}
+
+fn row_of(plan: Plan, review: Review, window: Window) -> WindowRow {
+  claim result.shows(window, plan.grid.cycle)
+  claim if review.is_of(plan) {
+    every program in plan.programs { result.speaks_for(program, plan) }
+  }
+
+  verdict = review_for(review.programs, window.program)
+  prove if review.is_of(plan) and verdict.clashes.first() is some(clash) {
+    is_on_two_cores(plan.grid, window.program, clash.start)
+  }
+
+  WindowRow {
+    core: window.core + 1,
+    program: verdict.program.name,
+    program_id: window.program,
+    start: window.span.start,
+    length: window.span.length,
+    switching: window.switching,
+    working: window.working(),
+    wraps: window.span.end() > plan.grid.cycle,
+    passes: verdict.passes,
+    check: check_text(verdict.passes, not verdict.clashes.is_empty()),
+  }
 }
 
 table check_text(passes: Bool, clashes: Bool) -> Str {

@@ -87,6 +87,7 @@ pub spec fn is_right(review: ProgramReview, grid: Grid, cost: SwitchCost) -> Boo
     and every tick in 0..grid.cycle {
       is_among(review.clashes, tick) == is_on_two_cores(grid, review.program.id, tick)
     }
+    and every clash in review.clashes { clash.end() <= grid.cycle }
     and review.passes == should_pass(grid, cost, review.program)
 }
 

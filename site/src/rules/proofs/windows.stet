@@ -117,7 +117,7 @@ spec fn is_settled(grid: Grid, cost: SwitchCost, core: Int, program: ProgramId, 
   }
 }
 
-proof fn work_agrees(
+pub proof fn work_agrees(
   grid: Grid,
   cost: SwitchCost,
   windows: [Window],
