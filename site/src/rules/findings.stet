@@ -1,25 +1,72 @@
 // Puts into words whatever fails.
-import ./grid { Grid, ProgramId }
-import ./plan { Plan }
-import ./review { ChainReview, ProgramReview, Review, review_for }
+import ./clashes { is_on_two_cores }
+import ./grid { ProgramId }
+import ./plan { Plan, Program }
+import ./periods { listed_periods_decide }
+import ./review { ChainReview, ProgramReview, Review, is_right, review_for, supply_of }
 import ./words
 
 // A chain is known by its place in the plan.
 pub type Subject = clash(ProgramId) | budget(ProgramId) | chain(Int)
 pub data Finding { subject: Subject, text: Text }
 
+spec fn is_reported(findings: [Finding], subject: Subject) -> Bool {
+  any finding in findings { finding.subject == subject }
+}
+
+// Whether the paint gives a program this fault.
+spec fn is_fault_of(subject: Subject, program: Program, plan: Plan) -> Bool {
+  match subject {
+    :clash(id) => id == program.id
+      and any tick in 0..plan.grid.cycle { is_on_two_cores(plan.grid, id, tick) }
+    :budget(id) =>
+      id == program.id and not supply_of(plan.grid, plan.switch_cost, program).is_always_served()
+    :chain(_) => false
+  }
+}
+
 pub fn findings_of(plan: Plan, review: Review) -> List<Finding> {
   // The page says that every check passes when there are no findings.
-  claim if result.is_empty() {
-    review.programs.all(it => it.passes) and review.chains.all(it => it.passes)
+  claim result.is_empty()
+    == (review.programs.all(it => it.passes) and review.chains.all(it => it.passes))
+
+  // Every fault is listed, even if its program has another, and nothing else is.
+  claim every subject: Subject {
+    if review.is_of(plan) {
+      is_reported(result, subject) == match subject {
+        :chain(index) => 0 <= index < review.chains.size and not review.chains[index].passes
+        else => any program in plan.programs { is_fault_of(subject, program, plan) }
+      }
+    }
   }
 
   var found = List<Finding>()
-  for it in review.programs {
-    if not it.passes { found.append(program_findings(plan.grid, it)) }
+  for at, it in review.programs {
+    invariant found.is_empty() == review.programs[..at].all(done => done.passes)
+    invariant every subject: Subject {
+      if review.is_of(plan) {
+        is_reported(found, subject)
+          == any done in 0..at { is_fault_of(subject, plan.programs[done], plan) }
+      }
+    }
+
+    prove if review.is_of(plan) {
+      it.program == plan.programs[at] and is_right(it, plan.grid, plan.switch_cost)
+    }
+
+    if not it.passes { found.append(program_findings(plan, it)) }
   }
 
+  spec of_programs = found
   for index, it in review.chains {
+    invariant found.is_empty()
+      == (of_programs.is_empty() and review.chains[..index].all(done => done.passes))
+    invariant every subject: Subject {
+      is_reported(found, subject)
+        == (is_reported(of_programs, subject)
+          or (subject is :chain(done) and 0 <= done < index and not review.chains[done].passes))
+    }
+
     if it.passes { continue }
     found.push(Finding { subject: :chain(index), text: chain_fault(plan, review, it) })
   }
@@ -27,8 +74,24 @@ pub fn findings_of(plan: Plan, review: Review) -> List<Finding> {
   found
 }
 
-fn program_findings(grid: Grid, failed: ProgramReview) -> List<Finding> {
+fn program_findings(plan: Plan, failed: ProgramReview) -> List<Finding> {
   claim not result.is_empty()
+  claim every subject: Subject {
+    if is_right(failed, plan.grid, plan.switch_cost) and not failed.passes {
+      is_reported(result, subject) == is_fault_of(subject, failed.program, plan)
+    }
+  }
+
+  spec supply = supply_of(plan.grid, plan.switch_cost, failed.program)
+  prove if is_right(failed, plan.grid, plan.switch_cost) {
+    supply.is_always_served() == failed.periods.all(period => period.granted >= supply.budget)
+  } by {
+    listed_periods_decide(supply, failed.periods)
+  }
+
+  prove if is_right(failed, plan.grid, plan.switch_cost) and failed.clashes.first() is some(clash) {
+    is_on_two_cores(plan.grid, failed.program.id, clash.start)
+  }
 
   var found = List<Finding>()
   if not failed.clashes.is_empty() {
@@ -38,7 +101,7 @@ fn program_findings(grid: Grid, failed: ProgramReview) -> List<Finding> {
   if failed.clashes.is_empty() or failed.leanest().granted < failed.program.budget {
     found.push(Finding {
       subject: :budget(failed.program.id),
-      text: budget_fault(grid.cycle, failed),
+      text: budget_fault(plan.grid.cycle, failed),
     })
   }
 
