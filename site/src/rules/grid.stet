@@ -14,12 +14,18 @@ pub type ProgramId = Int where 0 <= it < max_programs
 pub data Span { start: Tick, length: Cycle }
 
 pub fn Span.between(one: Tick, other: Tick) -> Span {
+  claim result.start == min(one, other) and result.start + result.length == max(one, other) + 1
+
   Span { start: min(one, other), length: (one - other).abs() + 1 }
 }
 
 pub fn Span.end(self) -> Int { @start + @length }
 
 pub fn Span.covers(self, tick: Tick, cycle: Cycle) -> Bool {
+  claim if tick < cycle and @start < cycle {
+    result == ((tick - @start).floor_mod(cycle) < @length)
+  }
+
   @start <= tick < @end() or tick + cycle < @end()
 }
 
@@ -60,6 +66,13 @@ pub fn Grid.paint(edit self, core: Int, span: Span, owner: ProgramId?) {
 }
 
 pub fn Grid.without(self, program: ProgramId) -> Grid {
+  claim result.cycle == @cycle and result.cores.size == @cores.size
+  claim every c in 0..@cores.size {
+    every t in 0..@cycle {
+      result.cores[c][t] == if @cores[c][t] == program { none } else { @cores[c][t] }
+    }
+  }
+
   cores = @cores.map(owners => owners.map(owner => if owner == program { none } else { owner }))
   Grid { cycle: @cycle, cores }
 }

@@ -75,6 +75,8 @@ pub fn Plan.program(self, id: ProgramId) -> Program {
 pub fn Plan.name_of(self, id: ProgramId) -> Text { @program(id).name }
 
 pub fn Plan.resize(edit self, cycle: Cycle, core_count: CoreCount) {
+  claim identical(self, Plan { ..old self, grid: (old @grid).resized(cycle, core_count) })
+
   @grid = @grid.resized(cycle, core_count)
 }
 
@@ -101,6 +103,10 @@ pub fn Plan.free_id(self) -> ProgramId? {
 // Replaces the program that has this one's id, or adds it if there's none.
 pub fn Plan.put_program(edit self, program: Program) {
   require not @is_name_taken(program.name, program.id)
+  claim @grid == old @grid and @chains == old @chains
+  claim every it: Program {
+    @programs.has(it) == if it.id == program.id { it == program } else { (old @programs).has(it) }
+  }
 
   match @programs.find_where(it => it.id == program.id) {
     some(index) => @programs[index] = program
@@ -110,6 +116,12 @@ pub fn Plan.put_program(edit self, program: Program) {
 
 // Its windows go too, and so do its steps in the chains.
 pub fn Plan.remove_program(edit self, id: ProgramId) {
+  claim @grid == (old @grid).without(id) and @programs == (old @programs).filter(it => it.id != id)
+  claim @chains.size == old @chains.size
+  claim every index, chain in old @chains {
+    @chains[index] == Chain { ..chain, steps: chain.steps.filter(step => step != id) }
+  }
+
   @grid = @grid.without(id)
   @chains = @chains.map(chain => Chain { ..chain, steps: chain.steps.filter(step => step != id) })
   @programs.retain(program => program.id != id)

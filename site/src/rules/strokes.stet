@@ -9,6 +9,24 @@ pub data Stroke { tool: Tool, from: Cell, to: Cell }
 
 // Paint stays on the core where it began, so that an unsteady hand can't make a clash.
 pub fn Stroke.apply(self, edit plan: Plan) {
+  claim plan.programs == old plan.programs and plan.chains == old plan.chains
+  claim plan.switch_cost == old plan.switch_cost
+  claim plan.grid.cycle == old plan.grid.cycle and plan.grid.cores.size == old plan.grid.cores.size
+  claim every core in 0..plan.grid.cores.size {
+    every tick in 0..plan.grid.cycle {
+      if @from.tick < plan.grid.cycle and @to.tick < plan.grid.cycle {
+        (before, after) = (old plan.grid.cores[core][tick], plan.grid.cores[core][tick])
+        is_crossed =
+          core == @from.core and min(@from.tick, @to.tick) <= tick <= max(@from.tick, @to.tick)
+        match @tool {
+          :brush(program) => after == if is_crossed { some(program) } else { before }
+          :eraser => after == if is_crossed { none } else { before }
+          :mover => after == before or core == @from.core or core == @to.core
+        }
+      }
+    }
+  }
+
   span = Span.between(@from.tick, @to.tick)
   match @tool {
     :brush(program) => plan.paint(@from.core, span, program)
