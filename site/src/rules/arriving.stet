@@ -1,7 +1,7 @@
 // What a chain's delay means, in terms of the ticks that each of its steps is given. Nothing here
 // runs. The claims in review.stet hold the search in delays.stet to it.
 import ./delays { Worst, arrival, delay_at, max_starts, repeats_at }
-import ./periods { Supply, is_multiple }
+import ./periods { Supply, is_multiple, run_takes_its_budget }
 import ./rhythm { Rhythm, passes_on, passing_is_exact }
 
 part proofs/arriving
@@ -54,4 +54,11 @@ pub spec fn is_worst(steps: [Supply], worst: Worst) -> Bool {
 
 pub spec fn follow_in_order(rhythms: [Rhythm], steps: [Supply]) -> Bool {
   rhythms.size == steps.size and every at in 0..steps.size { rhythms[at].follows(steps[at]) }
+}
+
+// No delay is so short that a step would have to skip some of its work, or overlap the one before.
+pub proof fn delay_covers_the_work(steps: [Supply], start: Int, delay: Int) {
+  claim if takes(steps, start, delay) { delay > steps.sum(step => Int(step.budget)) }
+
+  arrival_covers_the_work(steps, steps.size, start + 1, start + delay)
 }

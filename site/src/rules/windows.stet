@@ -20,6 +20,10 @@ spec fn Window.has(self, tick: Int, cycle: Cycle, skipped: Int) -> Bool {
 pub spec fn Window.holds(self, tick: Int, cycle: Cycle) -> Bool { @has(tick, cycle, 0) }
 pub spec fn Window.works_in(self, tick: Int, cycle: Cycle) -> Bool { @has(tick, cycle, @switching) }
 
+spec fn Window.overlaps(self, other: Window, cycle: Cycle) -> Bool {
+  @core == other.core and any tick in 0..cycle { @holds(tick, cycle) and other.holds(tick, cycle) }
+}
+
 // A whole stretch of paint, which has paid for its switch unless it has the core to itself.
 pub spec fn is_window(grid: Grid, cost: SwitchCost, window: Window) -> Bool {
   (start, length, cycle) = (window.span.start, window.span.length, grid.cycle)
@@ -74,6 +78,13 @@ pub fn windows_of(grid: Grid, cost: SwitchCost) -> List<Window> {
     every tick in 0..grid.cycle {
       is_worked(result, program, tick, grid.cycle) == works_at(grid, cost, program, tick)
     }
+  }
+
+  // No core is ever given to two windows at once.
+  claim every later, window in result {
+    every earlier in 0..later { not window.overlaps(result[earlier], grid.cycle) }
+  } by {
+    windows_are_apart(grid, cost, window, result[earlier])
   }
 
   var found = List<Window>()

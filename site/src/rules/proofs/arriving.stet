@@ -80,3 +80,25 @@ proof fn line_ups_repeat(step: Supply, repeat: Int, moment: Int) {
   prove shift == moment / repeat * (repeat / step.working.size) * step.working.size
   prove step.lines_up(moment) == step.lines_up(moment % repeat)
 }
+
+proof fn arrival_covers_the_work(steps: [Supply], count: Int, ready: Int, arrived: Int) {
+  require 0 <= count <= steps.size
+  decreases count
+  claim if arrives(steps, count, ready, arrived) {
+    arrived - ready >= steps[..count].sum(step => Int(step.budget))
+  }
+
+  if count == 0 { return }
+  prove every handed in ready..arrived {
+    if arrives(steps, count - 1, ready, handed) and passes_on(steps[count - 1], handed, arrived) {
+      arrived - ready >= steps[..count].sum(step => Int(step.budget))
+    }
+  } by {
+    arrival_covers_the_work(steps, count - 1, ready, handed)
+    prove every reads in handed..arrived {
+      if steps[count - 1].runs(reads, arrived) { arrived - reads >= steps[count - 1].budget }
+    } by {
+      run_takes_its_budget(steps[count - 1], reads, arrived)
+    }
+  }
+}

@@ -93,3 +93,18 @@ pub proof fn no_sooner_line_up(supply: Supply, periods: [Period], moment: Int) {
     prove not is_multiple(count * supply.length, supply.working.size)
   }
 }
+
+pub proof fn run_takes_its_budget(supply: Supply, reads: Int, writes: Int) {
+  claim if supply.runs(reads, writes) { writes - reads >= supply.budget }
+
+  work_is_bounded(supply.working, reads / supply.length * supply.length, reads, writes)
+}
+
+proof fn work_is_bounded(working: Working, from: Int, sooner: Int, later: Int) {
+  decreases later - sooner
+  claim if sooner <= later {
+    ticks_worked(working, from, later) - ticks_worked(working, from, sooner) <= later - sooner
+  }
+
+  if sooner < later { work_is_bounded(working, from, sooner, later - 1) }
+}

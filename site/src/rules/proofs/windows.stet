@@ -161,3 +161,8 @@ proof fn window_settles(grid: Grid, cost: SwitchCost, window: Window, tick: Int)
   prove every back in 0..=age { window.holds((tick - back).floor_mod(cycle), cycle) }
   prove (tick - (age + 1)).floor_mod(cycle) == (start - 1).floor_mod(cycle)
 }
+
+proof fn windows_are_apart(grid: Grid, cost: SwitchCost, one: Window, other: Window) {
+  require is_window(grid, cost, one) and is_window(grid, cost, other)
+  claim if one.overlaps(other, grid.cycle) { one.span.start == other.span.start }
+}
