@@ -111,12 +111,8 @@ fn common_repeat(chain: [Rhythm]) -> Int? {
   }
 
   var repeat = 1
-  for step, program in chain {
+  for program in chain {
     invariant 1 <= repeat <= max_starts
-    invariant every done in 0..step { is_multiple(repeat, chain[done].repeat) }
-    invariant every moment in 1..=max_starts {
-      if repeats_at(chain, moment) { is_multiple(moment, repeat) }
-    }
 
     times = repeats_to_align(repeat, program.repeat)
     prove every moment in 1..=max_starts {

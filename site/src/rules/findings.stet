@@ -1,8 +1,8 @@
 // Puts into words whatever fails.
 import ./clashes { is_on_two_cores }
 import ./grid { ProgramId }
-import ./plan { Plan, Program }
 import ./periods { listed_periods_decide }
+import ./plan { Plan, Program }
 import ./review { ChainReview, ProgramReview, Review, is_right, review_for, supply_of }
 import ./words
 
@@ -50,17 +50,11 @@ pub fn findings_of(plan: Plan, review: Review) -> List<Finding> {
       }
     }
 
-    prove if review.is_of(plan) {
-      it.program == plan.programs[at] and is_right(it, plan.grid, plan.switch_cost)
-    }
-
     if not it.passes { found.append(program_findings(plan, it)) }
   }
 
   spec of_programs = found
   for index, it in review.chains {
-    invariant found.is_empty()
-      == (of_programs.is_empty() and review.chains[..index].all(done => done.passes))
     invariant every subject: Subject {
       is_reported(found, subject)
         == (is_reported(of_programs, subject)

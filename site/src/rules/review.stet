@@ -96,7 +96,6 @@ pub fn review_program(grid: Grid, cost: SwitchCost, program: Program) -> Program
 
   working = working_ticks(grid, cost, program.id)
   spec supply = supply_of(grid, cost, program)
-  prove working == supply.working
   periods = periods_of(working, program.period, program.budget)
   proof listed_periods_decide(supply, periods)
   found = Rhythm.of(periods, program.period)

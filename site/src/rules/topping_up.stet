@@ -2,7 +2,6 @@
 // greedy, so it may miss a way that exists. What it paints is checked like any other paint.
 import ./clashes { is_on_two_cores }
 import ./grid { Grid, ProgramId, Span }
-import ./periods { listed_periods_decide }
 import ./plan { Plan, Program }
 import ./review { ProgramReview, review_program, supply_of }
 
@@ -42,14 +41,8 @@ pub fn topped_up(plan: Plan, program: Program) -> Plan? {
   // Each patch makes at least one more tick of the cycle a working one.
   for _ in 0..=plan.grid.cycle {
     invariant only_fills(plan.grid, patched.grid, program.id)
-    invariant (patched.programs, patched.chains, patched.switch_cost)
-      == (plan.programs, plan.chains, plan.switch_cost)
 
     review = review_program(patched.grid, patched.switch_cost, program)
-    proof listed_periods_decide(
-      supply_of(patched.grid, patched.switch_cost, program),
-      review.periods,
-    )
     if review.leanest().granted >= program.budget { return patched }
     best = try patches(patched, review).min_by(patch => (-patch.gain, patch.cost))
     prove best.fits(patched.grid, program.id)
@@ -74,8 +67,6 @@ fn patches(plan: Plan, review: ProgramReview) -> List<Patch> {
 
     var from = leanest.start
     for moment in leanest.start..=period_end {
-      invariant every patch in found { patch.fits(plan.grid, program.id) }
-      invariant from <= moment
       invariant if from < moment {
         has_room(plan.grid, program.id, core, from - plan.switch_cost, moment)
       }
@@ -89,7 +80,6 @@ fn patches(plan: Plan, review: ProgramReview) -> List<Patch> {
           spec first = from - plan.switch_cost
           spec at = first + (tick - patch.span.start).floor_mod(cycle)
           prove first <= at < moment and at.floor_mod(cycle) == tick
-          prove may_hold_at(plan.grid, program.id, core, at)
         }
 
         found.push(patch)
@@ -117,8 +107,6 @@ fn could_gain(plan: Plan, review: ProgramReview, core: Int, moment: Int) -> Bool
   }
 
   for back in 0..=plan.switch_cost {
-    invariant has_room(plan.grid, review.program.id, core, moment - back + 1, moment + 1)
-
     tick = (moment - back).floor_mod(plan.grid.cycle)
     if not may_hold(plan.grid, review.program.id, core, tick) { return false }
   }

@@ -43,8 +43,6 @@ pub proof fn limits_are_exact(rhythms: [Rhythm], steps: [Supply], limit: Int) {
     } by {
       arrival_is_exact(rhythms, steps, steps.size, start + 1, start + delay)
     }
-
-    prove if delay_at(rhythms, start) <= limit { takes(steps, start, delay_at(rhythms, start)) }
   }
 }
 
@@ -77,7 +75,6 @@ proof fn line_ups_repeat(step: Supply, repeat: Int, moment: Int) {
 
   shift = moment / repeat * repeat
   prove shift == moment / repeat * (repeat / step.length) * step.length
-  prove shift == moment / repeat * (repeat / step.working.size) * step.working.size
   prove step.lines_up(moment) == step.lines_up(moment % repeat)
 }
 

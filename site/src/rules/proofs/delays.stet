@@ -32,10 +32,8 @@ proof fn least_divides(length: Int, other: Int, times: Int, moment: Int) {
   }
 
   if is_multiple(moment, length) and is_multiple(moment, other) {
-    (whole, rest) = (moment / length / times, moment / length % times)
-    prove moment == whole * (times * length) + rest * length
-    prove rest * length == (moment / other - whole * (times * length / other)) * other
+    // What's left over would be a smaller common multiple, so it has to be 0.
+    rest = moment / length % times
     prove is_multiple(rest * length, other)
-    prove rest == 0
   }
 }

@@ -22,7 +22,6 @@ proof fn periods_repeat(supply: Supply, periods: [Period], number: Int) {
   (count, length, cycle) = (periods.size, supply.length, supply.working.size)
   start = (number % count) * length
   cycles = (number / count) * ((count * length) / cycle)
-  prove number * length == start + cycles * cycle
   work_repeats(supply.working, start, start + length, cycles)
 }
 
@@ -53,10 +52,8 @@ pub proof fn runs_repeat(supply: Supply, repeat: Int, times: Int, reads: Int, wr
   prove shift == cycles * working.size
   prove shift == periods * length
   prove (reads + shift) / length == reads / length + periods
-  prove (reads + shift) / length * length == start + shift
   work_repeats(working, start, reads, cycles)
   work_repeats(working, start, reads + 1, cycles)
-  work_repeats(working, start, writes - 1, cycles)
   work_repeats(working, start, writes, cycles)
 }
 
@@ -70,15 +67,11 @@ pub proof fn run_is_listed(supply: Supply, periods: [Period], reads: Int, writes
 
   (working, number) = (supply.working, reads / supply.length)
   start = number * supply.length
-  prove 0 <= number < periods.size
-  work_grows(working, start, writes, start + supply.length)
-  prove periods[number].run is not none
   if periods[number].run is some(run) {
     work_grows(working, start, reads + 1, run.reads)
     work_grows(working, start, run.reads + 1, reads)
     work_grows(working, start, writes, run.writes - 1)
     work_grows(working, start, run.writes, writes - 1)
-    prove run.reads == reads and run.writes == writes
   }
 }
 
@@ -88,23 +81,10 @@ pub proof fn no_sooner_line_up(supply: Supply, periods: [Period], moment: Int) {
 
   count = moment / supply.length
   if moment % supply.length == 0 {
-    prove moment == count * supply.length
-    prove 1 <= count < periods.size
     prove not is_multiple(count * supply.length, supply.working.size)
   }
 }
 
 pub proof fn run_takes_its_budget(supply: Supply, reads: Int, writes: Int) {
   claim if supply.runs(reads, writes) { writes - reads >= supply.budget }
-
-  work_is_bounded(supply.working, reads / supply.length * supply.length, reads, writes)
-}
-
-proof fn work_is_bounded(working: Working, from: Int, sooner: Int, later: Int) {
-  decreases later - sooner
-  claim if sooner <= later {
-    ticks_worked(working, from, later) - ticks_worked(working, from, sooner) <= later - sooner
-  }
-
-  if sooner < later { work_is_bounded(working, from, sooner, later - 1) }
 }

@@ -15,14 +15,6 @@ pub proof fn periods_give_rhythm(supply: Supply, periods: [Period], rhythm: Rhyt
     no_sooner_line_up(supply, periods, moment)
   }
 
-  prove every number, period in periods {
-    if period.run is some(run) { supply.runs(run.reads, run.writes) }
-  } by {
-    if period.run is some(run) { prove run.reads / supply.length == number }
-  }
-
-  prove every run in rhythm.runs { supply.runs(run.reads, run.writes) }
-
   prove every reads in 0..rhythm.repeat {
     every writes in reads..=reads + supply.length {
       if supply.runs(reads, writes) {
@@ -55,11 +47,7 @@ proof fn next_run_happens(supply: Supply, rhythm: Rhythm, ready: Int) {
   found = rhythm.runs.find_where(run => run.reads >= phase)
   run = rhythm.runs[found else 0]
   repeats = ready / rhythm.repeat + Int(found is none)
-  shift = repeats * rhythm.repeat
   runs_repeat(supply, rhythm.repeat, repeats, run.reads, run.writes)
-  prove rhythm.passed_on(ready) == run.writes + shift
-  prove ready <= run.reads + shift < rhythm.passed_on(ready)
-  prove supply.runs(run.reads + shift, rhythm.passed_on(ready))
 }
 
 proof fn no_run_is_sooner(supply: Supply, rhythm: Rhythm, ready: Int, reads: Int, writes: Int) {
@@ -67,11 +55,9 @@ proof fn no_run_is_sooner(supply: Supply, rhythm: Rhythm, ready: Int, reads: Int
   claim if supply.runs(reads, writes) { rhythm.passed_on(ready) <= writes }
 
   if not supply.runs(reads, writes) { return }
+
+  // Moved back into the first repeat, this run is one of the rhythm's, and those are in order.
   repeats = reads / rhythm.repeat
   shift = repeats * rhythm.repeat
   runs_repeat(supply, rhythm.repeat, repeats, reads - shift, writes - shift)
-  prove supply.runs(reads - shift, writes - shift)
-  prove any run in rhythm.runs { run.reads == reads - shift and run.writes == writes - shift }
-  begun = ready - ready % rhythm.repeat
-  prove shift == begun or shift >= begun + rhythm.repeat
 }

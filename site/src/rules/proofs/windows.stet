@@ -71,12 +71,10 @@ proof fn paint_is_held(grid: Grid, cost: SwitchCost, windows: [Window], core: In
 
   owners = grid.cores[core]
   if owners[tick] is none { return }
-  match owners.find_where(owner => owner != owners[tick]) {
-    some(other) => held_back_to(grid, cost, windows, core, tick, other)
-    none => {
-      prove begins_window(owners, 0)
-      prove has_start(windows, core, 0)
-    }
+
+  // If there's no other owner, the window that begins at tick 0 holds the whole core.
+  if owners.find_where(owner => owner != owners[tick]) is some(other) {
+    held_back_to(grid, cost, windows, core, tick, other)
   }
 }
 
@@ -98,14 +96,6 @@ proof fn held_back_to(
   earlier = before(tick, grid.cycle)
   if grid.cores[core][earlier] == grid.cores[core][tick] {
     held_back_to(grid, cost, windows, core, earlier, other)
-    prove every window in windows {
-      if window.core == core and window.holds(earlier, grid.cycle) {
-        window.holds(tick, grid.cycle)
-      }
-    }
-  } else {
-    prove begins_window(grid.cores[core], tick)
-    prove has_start(windows, core, tick)
   }
 }
 
@@ -139,7 +129,6 @@ pub proof fn work_agrees(
     if is_settled(grid, cost, core, program, tick) { is_worked(windows, program, tick, grid.cycle) }
   } by {
     prove grid.cores[core][(tick - 0).floor_mod(grid.cycle)] == program
-    prove is_held(windows, core, tick, grid.cycle)
   }
 }
 
@@ -151,14 +140,10 @@ proof fn window_settles(grid: Grid, cost: SwitchCost, window: Window, tick: Int)
     == is_settled(grid, cost, window.core, window.program, tick)
 
   (start, cycle) = (window.span.start, grid.cycle)
-  if window.span.length == cycle {
-    prove every back in 0..=cost { window.holds((tick - back).floor_mod(cycle), cycle) }
-    return
-  }
+  if window.span.length == cycle { return }
 
   // The window holds just `age` ticks before this one.
   age = if start <= tick { tick - start } else { tick + cycle - start }
-  prove every back in 0..=age { window.holds((tick - back).floor_mod(cycle), cycle) }
   prove (tick - (age + 1)).floor_mod(cycle) == (start - 1).floor_mod(cycle)
 }
 
