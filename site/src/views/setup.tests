@@ -70,3 +70,12 @@ test "shrinking the computer says what it cuts off" {
   enter(tab, "Cores", "3")
   expect idle(tab) == ["4 idle", "5 idle", "55 idle"]
 }
+
+test "two tabs can't give two programs one name" {
+  (tab, other) = (open_tab("/"), open_tab("/"))
+  tab.type("Name of Health", "Radio")
+  enter(other, "Name of Servos", "radio")
+  tab.press("enter")
+  expect tab.is_visible("There's already a program called Radio.")
+  expect other.value("Name of Health") == "Health" and tab.value("Name of radio") == "radio"
+}
