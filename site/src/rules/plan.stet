@@ -101,6 +101,7 @@ pub fn Plan.free_id(self) -> ProgramId? {
 }
 
 // Replaces the program that has this one's id, or adds it if there's none.
+// allow(slow-guard): There are at most 12 names to compare.
 pub fn Plan.put_program(edit self, program: Program) {
   require not @is_name_taken(program.name, program.id)
   claim @grid == old @grid and @chains == old @chains
