@@ -19,6 +19,10 @@ it's a sketching aid and not a certification tool.
 4. Add a chain to see its longest delay, the start that produces it, and the data's journey.
 5. Export the windows as CSV. **Save** and **Open** carry a whole plan as a file.
 
+No two programs may have one name, whatever its case or the spaces around it. A file in which they do
+is refused. If the browser kept such a plan from an earlier version of the page, the later program
+gets a number, as in "Servos (2)". Chains may share a name.
+
 Undo covers the last 200 changes, including New and Open, until you reload or another tab saves.
 
 ## Questions that the brief leaves open
@@ -42,31 +46,57 @@ no delay, and fails with a message that says why.
 
 ## The rules, and what's proved
 
-The rules are in site/src/rules, the state in site/src/state and the views in site/src/views. These
-are proved for every plan:
+The rules are in site/src/rules, their lemmas in site/src/rules/proofs, the state in site/src/state and
+the views in site/src/views. These are proved for every plan, given the answers above:
 
+- **Every plan is reviewed.** Each program and each chain gets its verdict, and working those out
+  always ends, with no panic or overflow (`Review.of` in review.stet).
 - **Budgets.** A program passes exactly when it gets its full budget, in whole ticks after switching,
-  in every period of every cycle, and is never on two cores at once (review.stet).
+  in every period of every cycle, and is never on two cores at once. Each period's count of ticks is
+  the one that the paint gives (review.stet).
 - **Two cores.** A program that's painted on two cores at once is flagged at just those ticks, and
   fails (clashes.stet, review.stet).
-- **Delays.** Given when a chain's programs read and write, no start in any cycle has a longer delay
-  than the one reported, and the reported start is the first that has it (delays.stet). A chain
-  passes only if it's within its limit and all its programs pass. That the right reads and writes
-  are handed to this search, and that it gives an answer when it should, are only tested.
-- **No silent failure.** The list of problems is empty only if every verdict is a pass
-  (findings.stet).
-- **Paint.** Painting a span of the grid changes those ticks and no others (grid.stet). Whatever is
-  painted or chained is one of the plan's programs (plan.stet).
+- **Delays.** From the paint, through the chain's steps in their order, the reported start takes just
+  the reported delay. No start in any cycle takes longer, and no earlier one takes as long. A delay is
+  always more than the sum of its steps' budgets (review.stet, and arriving.stet for what a delay is).
+- **Chains.** A chain gets a delay unless it has no steps, one of its programs never gets its budget,
+  or it takes too long to line up, and the reason that's given is true. It passes exactly when it gets
+  a delay, that's within its limit, and all its programs pass (review.stet).
+- **Windows.** They cover just what's painted, each is a whole stretch, and no two overlap on a core.
+  What they have left after switching is just the ticks that decide the budgets (windows.stet).
+- **The table.** It has a row for each window, with that window's ticks and its program's name and
+  verdict. Going by names, the rows give each program just the ticks that decided its budget
+  (exporting.stet). The export is written from these rows.
+- **No silent failure.** The list of problems has each clash, short budget and failing chain, and
+  nothing else. It's empty exactly when every verdict is a pass (findings.stet).
+- **Paint.** A stroke of the brush or the eraser changes the ticks that it crosses on its first core,
+  and no others (strokes.stet). Whatever is painted or chained is one of the plan's programs, and no
+  two of those have exactly the same name (plan.stet).
+- **Paint the missing ticks.** If it finds a way, that gives the whole budget, uses only idle ticks and
+  makes no new clash (topping_up.stet).
+
+The proofs stop at the values that the rules return. Those of the table and the list of problems take
+the review to be that of the same plan, and that the page passes it is only tested.
+
+These are checked as the page runs:
+
+- A plan that's read from a file or from the browser is refused if it breaks a limit or one of the
+  plan's claims.
+- Every change to a program is refused if its name matches another's, ignoring case and the spaces
+  around it. So is a file with two such names.
 
 These are only tested:
 
-- The whole way from paint to longest delay, against a separate simulation that plays generated
-  plans a tick at a time.
-- That the windows match the paint and the working ticks, and that painting the missing ticks uses
-  only idle ones and makes no clash, also on generated plans.
-- All that's drawn, worded, exported and saved, and the gestures, Undo and two tabs at once. Page
-  tests read back the figures and the positions of the bars. They've only been run in Chromium and
-  in Stet's simulated browser.
+- That the proofs' definitions mean what's said above. A separate player runs random plans a tick at a
+  time, with up to 1,000 ticks, 8 cores, 12 programs and 8 steps, and has to find the same budgets,
+  delays and verdicts. It also plays the largest plan, and both sides of the 20,000 ticks.
+- The text of the CSV, and its milliseconds. Random plans' files are read back, and have to give the
+  same paint and the same ticks in each period.
+- Where a moved window lands, the figures behind the chart and the journey, whether painting the
+  missing ticks finds a way, and the numbering of names.
+- All that's drawn, worded and saved, and the gestures, Undo and two tabs at once. Page tests read
+  back the figures and the positions of the bars. They've only been run in Chromium and in Stet's
+  simulated browser.
 
 ## Stet's parts
 
