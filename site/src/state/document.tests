@@ -1,5 +1,6 @@
 import json
-import test_tabs { open_tab }
+import test_tabs { BrowserTab, css, open_tab, role }
+import ../views/driving { enter }
 
 with test_tabs
 
@@ -11,4 +12,92 @@ test "painting the missing ticks doesn't erase what another tab saved while this
   tab.click("Paint the missing ticks")
   tab.reload()
   expect tab.value("Title") == "Mark II"
+}
+
+// Every way that the page has to change the plan.
+type Control =
+  | title
+  | cycle
+  | tick_length
+  | cores
+  | switch_cost
+  | add_program
+  | name
+  | period
+  | budget
+  | remove_program
+  | add_chain
+  | chain_name
+  | limit
+  | add_step
+  | move_step
+  | remove_step
+  | remove_chain
+  | stroke
+  | top_up
+  | new_plan
+  | open_file
+  | undo
+  | redo
+
+fn use(tab: BrowserTab, control: Control) {
+  match control {
+    :title => enter(tab, "Title", "Mine")
+    :cycle => enter(tab, "Ticks in a cycle", "50")
+    :tick_length => enter(tab, "Tick, in µs", "125")
+    :cores => enter(tab, "Cores", "1")
+    :switch_cost => enter(tab, "Ticks to switch", "2")
+    :add_program => tab.click("Add a program")
+    :name => enter(tab, "Name of Health", "Mine")
+    :period => enter(tab, "Period of Health", "30")
+    :budget => enter(tab, "Budget of Health", "9")
+    :remove_program => tab.click("Remove Health")
+    :add_chain => tab.click("Add a chain")
+    :chain_name => enter(tab, "Chain name", "Mine")
+    :limit => enter(tab, "Limit, in ticks", "500")
+    :add_step => for target in ["Add a step", role(:menuitem, "Health")] { tab.click(target) }
+    :move_step => for key in ["space", "right", "space"] { tab.press_in("Move Air data", key) }
+    :remove_step => tab.click("Remove step 3")
+    :remove_chain => tab.click("Remove this chain")
+    :stroke => for key in ["space", "end", "space"] { tab.press_in(css("#easel"), key) }
+    :top_up => tab.click("Paint the missing ticks")
+    :new_plan => for target in ["New", "Empty computer"] { tab.click(target) }
+    :open_file => {
+      tab.add_file("blank.json", "application/json", json.encode(examples.blank()))
+      tab.type(css("input[type=file]"), "blank.json")
+    }
+    :undo => tab.click("Undo")
+    :redo => tab.click("Redo")
+  }
+}
+
+fn kept(tab: BrowserTab) -> Plan? { json.try_decode<Plan>(try tab.stored(:unsent, "plan")) }
+
+// A tab that has something to undo, and something to redo.
+fn tab_in_use() -> BrowserTab {
+  tab = open_tab("/")
+  for title in ["One", "Two"] { enter(tab, "Title", title) }
+  tab.click("Undo")
+  tab
+}
+
+const refusal = "Another tab had changed this plan, so your change wasn't made. Here's the latest."
+
+test "a change is made to the plan that was shown, or else not at all" {
+  set_time_limit(120s)
+  control = each(Control.all)
+  tab = tab_in_use()
+  tab.store(:unsent, "plan", json.encode(examples.hidden_faults()), is_heard: false)
+  use(tab, control)
+  expect kept(tab) == examples.hidden_faults() and tab.value("Title") == "Three hidden faults"
+  expect tab.is_visible(refusal) and not tab.screen().contains("You can undo it")
+}
+
+test "every control works in a tab that has missed nothing" {
+  set_time_limit(120s)
+  control = each(Control.all)
+  tab = tab_in_use()
+  before = kept(tab)
+  use(tab, control)
+  expect kept(tab) != before and not tab.is_visible(refusal)
 }
