@@ -23,7 +23,8 @@ No two programs may have one name, whatever its case or the spaces around it. A 
 is refused. If the browser kept such a plan from an earlier version of the page, the later program
 gets a number, as in "Servos (2)". Chains may share a name.
 
-Undo covers the last 200 changes, including New and Open, until you reload or another tab saves.
+Undo covers the last 200 changes, including New and Open, until you reload or another tab saves. A tab
+that slept through such a save refuses your next change, says so, and shows the latest plan.
 
 ## Questions that the brief leaves open
 

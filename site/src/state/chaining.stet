@@ -15,7 +15,8 @@ pub fn open(index: Int) { @last_opened = index }
 pub fn add() {
   var number = document.saved.chains.size + 1
   while document.saved.chains.any(chain => chain.name == "Chain {number}") { number += 1 }
-  document.change(it => it.add_chain(Chain { name: "Chain {number}", limit: 2 * it.grid.cycle }))
+  chain = Chain { name: "Chain {number}", limit: 2 * document.saved.grid.cycle }
+  if not document.change(it => it.add_chain(chain)) { return }
   open(document.saved.chains.size - 1)
   Window.focus("chain-name")
 }
@@ -29,6 +30,7 @@ pub fn change(make_change: fn(edit Chain)) {
 }
 
 pub fn remove() {
-  toasts.show("Removed {document.saved.chains[@opened].name}. You can undo it.")
-  document.change(it => it.remove_chain(@opened))
+  name = document.saved.chains[@opened].name
+  if not document.change(it => it.remove_chain(@opened)) { return }
+  toasts.show("Removed {name}. You can undo it.")
 }

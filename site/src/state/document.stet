@@ -1,6 +1,7 @@
 // The plan that's being edited, which is kept in the browser, and its history.
 import storage
 import extra/undo { History }
+import widgets/toasts
 import ../rules/examples
 import ../rules/namesakes
 import ../rules/plan { Plan }
@@ -23,26 +24,43 @@ pub live can_redo = @history.can_redo()
 // This goes up at every change, so that a gesture can tell that the plan has changed under it.
 pub var revision = 0
 
-// Makes a change as one step for Undo.
-pub fn change(make_change: fn(edit Plan)) {
-  @store.read_again()
+// Makes a change as one step for Undo. Returns false if it's refused, which the person is told.
+pub fn change(make_change: fn(edit Plan)) -> ignorable Bool {
+  if not confirm_current() { return false }
   var edited = copy @saved
   make_change(edit edited)
-  if edited == @saved { return }
-  @history.record(@saved)
-  keep(edited)
+  if edited != @saved {
+    @history.record(@saved)
+    keep(edited)
+  }
+
+  true
 }
 
 pub fn undo_step() {
-  @store.read_again()
+  if not confirm_current() { return }
   var edited = copy @saved
   if @history.undo(edit edited) { keep(edited) }
 }
 
 pub fn redo_step() {
-  @store.read_again()
+  if not confirm_current() { return }
   var edited = copy @saved
   if @history.redo(edit edited) { keep(edited) }
+}
+
+// A tab that's asleep misses what others save. A change is worked out from the plan on the screen,
+// so making it to a newer one could erase their work.
+fn confirm_current() -> Bool {
+  seen = @revision
+  @store.read_again()
+  if @revision == seen { return true }
+  toasts.show(
+    "Another tab had changed this plan, so your change wasn't made. Here's the latest.",
+    kind: :warning,
+  )
+
+  false
 }
 
 fn keep(edited: Plan) {

@@ -90,7 +90,7 @@ test "a change is made to the plan that was shown, or else not at all" {
   tab.store(:unsent, "plan", json.encode(examples.hidden_faults()), is_heard: false)
   use(tab, control)
   expect kept(tab) == examples.hidden_faults() and tab.value("Title") == "Three hidden faults"
-  expect tab.is_visible(refusal) and not tab.screen().contains("You can undo it")
+  expect tab.is_visible(refusal) and tab.count(css("[data-kind]")) == 1
 }
 
 test "every control works in a tab that has missed nothing" {
@@ -100,4 +100,23 @@ test "every control works in a tab that has missed nothing" {
   before = kept(tab)
   use(tab, control)
   expect kept(tab) != before and not tab.is_visible(refusal)
+}
+
+test "a change that was refused can be made again" {
+  tab = open_tab("/")
+  tab.store(:unsent, "plan", json.encode(examples.hidden_faults()), is_heard: false)
+  for _ in 0..2 { use(tab, :budget) }
+  expect kept(tab)?.title == "Three hidden faults" and tab.value("Budget of Health") == "9"
+}
+
+test "a save that failed, or text that can't be read, isn't taken for another tab's change" {
+  tab = open_tab("/")
+  tab.store(:unsent, "plan", "damaged")
+  tab.reload()
+  use(tab, :title)
+  tab.set_storage_full(true)
+  for control in [Control.cores, :budget, :undo] { use(tab, control) }
+  expect ["Title", "Cores", "Budget of Health"].map(field => tab.value(field))
+    == ["Mine", "1", "10"]
+  expect not tab.is_visible(refusal)
 }

@@ -8,7 +8,7 @@ import ./painting
 
 pub fn resize(cycle: Cycle, core_count: CoreCount) {
   before = document.saved.grid.painted_ticks()
-  document.change(it => it.resize(cycle, core_count))
+  if not document.change(it => it.resize(cycle, core_count)) { return }
   lost = before - document.saved.grid.painted_ticks()
   if lost > 0 {
     toasts.show("That cut off {lost.with_noun("painted tick", "painted ticks")}. You can undo it.")
@@ -21,7 +21,7 @@ pub fn add_program() {
   while document.saved.is_name_taken("Program {number}", id) { number += 1 }
   period = document.saved.grid.cycle
   program = Program { id, name: "Program {number}", period, budget: period.ceil_div(20) }
-  document.change(it => it.put_program(program))
+  if not document.change(it => it.put_program(program)) { return }
   painting.choose(:brush(id))
   Window.focus("program-name-{id}")
 }
@@ -43,7 +43,7 @@ pub fn top_up(program: Program) {
 
 pub fn remove_program(program: Program) {
   chain_count = document.saved.chains.count(chain => chain.steps.has(program.id))
-  document.change(it => it.remove_program(program.id))
+  if not document.change(it => it.remove_program(program.id)) { return }
   effect = if chain_count == 0 {
     ""
   } else {

@@ -37,7 +37,7 @@ pub action open_file(file: File) {
 
 pub fn open(opened: Plan) {
   if opened == document.saved { return }
+  if not document.change(it => it = copy opened) { return }
   toasts.show("Opened {opened.title}. Undo brings back what you had.")
-  document.change(it => it = copy opened)
   chaining.open(0)
 }

@@ -47,8 +47,7 @@ pub fn begin(core: Int, tick: Int, pointer: Int? = none) {
 
 pub fn finish(pointer: Int? = none) {
   if @gesture is some(held) and held.pointer == pointer {
-    // A change first catches up with other tabs, which may yet call off the stroke.
-    document.change(edited => if @stroke is some(made) { made.apply(edit edited) })
+    document.change(edited => held.stroke.apply(edit edited))
     cancel()
   }
 }
