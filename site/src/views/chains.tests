@@ -72,3 +72,11 @@ test "a delay that equals its limit isn't over it" {
   enter(tab, "Limit, in ticks", "36")
   expect figures(tab)[2] == "To spare 0 ticks 0 ms"
 }
+
+test "a limit that's half entered doesn't go to the next chain when another tab removes its own" {
+  (tab, other) = (open_tab("/"), open_tab("/"))
+  tab.type("Limit, in ticks", "500")
+  other.click("Remove this chain")
+  tab.press("enter")
+  expect problems(tab).has("Altitude to screen can take 84 ticks, which is 4 over its limit.")
+}

@@ -52,3 +52,11 @@ test "the journey follows the worst start as the timetable changes" {
   drag(tab, 2, 53, 54)
   expect tab.texts(css("#tried")) == ["A change in tick 21 reaches the output after 64 ticks."]
 }
+
+test "a start that was tried on a removed chain doesn't hide the next one's worst" {
+  tab = open_tab("/")
+  tab.type("Try a start", "41")
+  tab.click("Remove this chain")
+  expect tab.is_visible("Removed Gust to elevator. You can undo it.")
+  expect tab.texts(css("#tried")) == ["A change in tick 1 reaches the output after 84 ticks."]
+}
