@@ -1,4 +1,6 @@
+import json
 import test_tabs { BrowserTab, css, open_tab, role }
+import ../rules/examples
 import ./driving { enter, problems }
 
 with test_tabs
@@ -79,4 +81,40 @@ test "a limit that's half entered doesn't go to the next chain when another tab 
   other.click("Remove this chain")
   tab.press("enter")
   expect problems(tab).has("Altitude to screen can take 84 ticks, which is 4 over its limit.")
+}
+
+// The ways in which a chain can come to be where another was.
+type Swap = by_tab | by_problem | removed | removal_undone | new_plan | new_plan_undone
+
+test "however another chain comes up, it's drawn from its own worst start" {
+  set_time_limit(120s)
+  swap = each(Swap.all)
+  tab = open_tab("/")
+  new_plan = ["New", "Example: hidden faults"]
+  (first, then): (List<Str>, List<Str>) = match swap {
+    :by_tab => ([], ["Altitude to screen"])
+    :by_problem => ([], ["Show this chain"])
+    :removed => ([], ["Remove this chain"])
+    :removal_undone => (["Remove this chain"], ["Undo"])
+    :new_plan => ([], new_plan)
+    :new_plan_undone => (new_plan, ["Undo"])
+  }
+
+  for target in first { tab.click(target) }
+  tab.type("Try a start", "41")
+  for target in then { tab.click(target) }
+  expect tab.value("Try a start") == "1" and tab.is_disabled("Back to the worst")
+}
+
+test "whatever another tab puts in a chain's place, it doesn't get what was half entered here" {
+  set_time_limit(120s)
+  (field, keeps_count) = (each("Chain name", "Limit, in ticks"), each(false, true))
+  var theirs = examples.fly_by_wire()
+  theirs.remove_chain(0)
+  if keeps_count { theirs.add_chain(examples.fly_by_wire().chains[0]) }
+  tab = open_tab("/")
+  tab.type(field, "500")
+  tab.store(:unsent, "plan", json.encode(theirs))
+  tab.press("enter")
+  expect tab.value("Chain name") == "Altitude to screen" and tab.value("Limit, in ticks") == "80"
 }
