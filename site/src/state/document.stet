@@ -24,6 +24,9 @@ pub live can_redo = @history.can_redo()
 // This goes up at every change, so that a gesture can tell that the plan has changed under it.
 pub var revision = 0
 
+// This goes up only when the change is another tab's.
+pub var outside_changes = 0
+
 // Makes a change as one step for Undo. Returns false if it's refused, which the person is told.
 pub fn change(make_change: fn(edit Plan)) -> ignorable Bool {
   if not confirm_current() { return false }
@@ -72,4 +75,5 @@ fn keep(edited: Plan) {
 fn forget() {
   @history.clear()
   @revision += 1
+  @outside_changes += 1
 }

@@ -6,6 +6,7 @@ import ../rules/findings { chain_fault }
 import ../rules/review { ChainReview }
 import ../rules/words
 import ../state/chaining
+import ../state/document
 import ../state/shown
 import ./chain_editor { ChainEditor }
 import ./explorer { Explorer }
@@ -33,7 +34,8 @@ pub view Chains() {
         }
       </tabs.Tabs>
       <tabs.Panel id="chain" class="chain">
-        <OpenChain key={chaining.opened} verdict={verdict}/>
+        // Another tab may put a different chain here, which mustn't get what's half entered.
+        <OpenChain key={(chaining.opened, document.outside_changes)} verdict={verdict}/>
       </tabs.Panel>
     } else {
       <p class="hint">

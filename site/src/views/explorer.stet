@@ -1,5 +1,6 @@
 // Shows a chain from its worst start, and lets any other start be tried.
 import ../rules/delays { Worst }
+import ../rules/plan { Name, Steps }
 import ../rules/review { ChainReview }
 import ../rules/tracing { Column, Trace, profile }
 import ../rules/words
@@ -7,11 +8,28 @@ import ../state/shown
 import ./journey { Journey }
 import ./lanes { Lane, Ruler, Scale }
 
+// A chain has no id, and another may take its place, so this is how a start knows its own.
+data Identity { plan: Name, chain: Name, steps: Steps }
+data Trial { on: Identity, start: Int }
+
 pub view Explorer(verdict: ChainReview, worst: Worst) {
-  var tried: Int? = none
-  live start = if @tried is some(tick) and tick < worst.repeat { tick } else { worst.start }
+  var last_trial: Trial? = none
+  live identity = Identity {
+    plan: shown.plan.title,
+    chain: verdict.chain.name,
+    steps: verdict.chain.steps,
+  }
+
+  live tried = match @last_trial {
+    some(trial) if trial.on == @identity and trial.start < worst.repeat => some(trial.start)
+    else => none
+  }
+
+  live start = @tried else worst.start
   live route = Trace.of(verdict.rhythms, @start, shown.plan.grid.cycle)
   live columns = profile(verdict.rhythms, worst.repeat)
+
+  fn try_start(tick: Int) { @last_trial = Trial { on: @identity, start: tick } }
 
   <Journey chain={verdict.chain} route={@route}/>
   <div class="starts">
@@ -20,7 +38,7 @@ pub view Explorer(verdict: ChainReview, worst: Worst) {
         "A change in {words.moment(@start, shown.plan.grid.cycle)} reaches the output "
         "after {words.ticks(@route.arrival - @start)}."
       </p>
-      <button class="small" disabled={@tried is none} on.click={@tried = none}>
+      <button class="small" disabled={@tried is none} on.click={@last_trial = none}>
         "Back to the worst"
       </button>
     </div>
@@ -31,7 +49,7 @@ pub view Explorer(verdict: ChainReview, worst: Worst) {
         start={@start}
         limit={verdict.chain.limit}
         longest={worst.delay}
-        on.pick={@tried = value}
+        on.pick={try_start(value)}
       />
     </Lane>
     <Ruler scale={Scale { to: worst.repeat }} room={8}/>
@@ -43,7 +61,7 @@ pub view Explorer(verdict: ChainReview, worst: Worst) {
         min="0"
         max={worst.repeat - 1}
         value={@start}
-        on.input={@tried = value}
+        on.input={try_start(value)}
       />
     </Lane>
   </div>

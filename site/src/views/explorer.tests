@@ -53,6 +53,13 @@ test "the journey follows the worst start as the timetable changes" {
   expect tab.texts(css("#tried")) == ["A change in tick 21 reaches the output after 64 ticks."]
 }
 
+test "a start that's being tried stays as the timetable changes" {
+  tab = open_altitude()
+  tab.type("Try a start", "22")
+  tab.click("Paint the missing ticks")
+  expect tab.texts(css("#tried")) == ["A change in tick 22 reaches the output after 63 ticks."]
+}
+
 test "a start that was tried on a removed chain doesn't hide the next one's worst" {
   tab = open_tab("/")
   tab.type("Try a start", "41")
