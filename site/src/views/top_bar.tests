@@ -57,3 +57,12 @@ test "the help lists each program's key" {
   tab.click("Close")
   expect not tab.is_visible(role(:dialog))
 }
+
+test "Ctrl+Z brings back the paint that a mistyped cycle cut off" {
+  tab = open_tab("/")
+  enter(tab, "Ticks in a cycle", "6")
+  expect tab.is_visible("That cut off 96 painted ticks. You can undo it.")
+  tab.press("ctrl+z")
+  tab.press("tab")
+  expect idle(tab) == ["6 idle", "7 idle"]
+}
