@@ -120,3 +120,27 @@ test "a save that failed, or text that can't be read, isn't taken for another ta
     == ["Mine", "1", "10"]
   expect not tab.is_visible(refusal)
 }
+
+test "straight after any change, the keys undo it and redo it, wherever it left the focus" {
+  set_time_limit(120s)
+  control = each(Control.all.filter(it => it is not :undo))
+  tab = tab_in_use()
+  before = kept(tab)
+  use(tab, control)
+  after = kept(tab)
+  tab.press("ctrl+z")
+  expect kept(tab) == before
+  tab.press("ctrl+shift+z")
+  expect kept(tab) == after
+}
+
+test "the keys leave the plan alone while a field has text that isn't in it" {
+  tab = tab_in_use()
+  before = kept(tab)
+  tab.type("Budget of Health", "9")
+  tab.press("ctrl+z")
+  expect kept(tab) == before
+  enter(tab, "Budget of Health", "1500")
+  tab.press("ctrl+z")
+  expect kept(tab) == before
+}
