@@ -24,7 +24,8 @@ is refused. If the browser kept such a plan from an earlier version of the page,
 gets a number, as in "Servos (2)". Chains may share a name.
 
 Undo covers the last 200 changes, including New and Open, until you reload or another tab saves. A tab
-that slept through such a save refuses your next change, says so, and shows the latest plan.
+that slept through such a save refuses your next change, says so, and shows the latest plan. In a
+field, Ctrl+Z undoes typing until you enter it, and after that it undoes the change to the plan.
 
 ## Questions that the brief leaves open
 

@@ -11,7 +11,12 @@ import ./views/top_bar { TopBar }
 import ./views/window_table { WindowTable }
 
 view Page() {
-  <div class="app" on.keydown={commands.press(event)}>
+  <div
+    class="app"
+    on.keydown={commands.press(event)}
+    on.input={commands.note_typing()}
+    on.focusout={commands.leave_field()}
+  >
     <TopBar/>
     if document.is_unreadable {
       <p class="alert warning" role="alert">

@@ -6,13 +6,20 @@ import ./painting
 
 pub type Action = undo | redo | pick(Tool) | help
 
+const undo_keys = "mod+z"
+const redo_keys = "mod+shift+z"
+
 pub var shows_help = false
 var listener = shortcuts.Listener()
 
+// The plan's revision when the focused field was last typed in. Once the plan has changed, what was
+// typed is in it.
+var typed_at: Int? = none
+
 pub live available = {
   var all: List<Command<Action>> = [
-    Command { id: Action.undo, label: "Undo", keys: "mod+z" },
-    Command { id: Action.redo, label: "Redo", keys: "mod+shift+z" },
+    Command { id: Action.undo, label: "Undo", keys: undo_keys },
+    Command { id: Action.redo, label: "Redo", keys: redo_keys },
     Command { id: Action.pick(:eraser), label: "Erase", keys: "e" },
     Command { id: Action.pick(:mover), label: "Move a window", keys: "m" },
     Command { id: Action.help, label: "How it counts", keys: "?" },
@@ -29,8 +36,15 @@ pub live available = {
   all
 }
 
+pub fn note_typing() { @typed_at = document.revision }
+pub fn leave_field() { @typed_at = none }
+
 pub fn press(event: KeyEvent) {
-  if @listener.press(event, @available) is some(chosen) { run(chosen) }
+  // A field's own Undo puts back its text, but not what entering that text did to the plan.
+  keys = shortcuts.keys_of(event)
+  is_for_plan = (keys == undo_keys or keys == redo_keys) and @typed_at != document.revision
+  key = KeyEvent { ..event, in_text_field: event.in_text_field and not is_for_plan }
+  if @listener.press(key, @available) is some(chosen) { run(chosen) }
 }
 
 pub fn run(chosen: Action) {
