@@ -63,3 +63,10 @@ test "a chain's problem leads to that chain" {
   tab.click("Show this chain")
   expect tab.value("Chain name") == "Altitude to screen"
 }
+
+test "a budget that's longer than its period isn't blamed on a lack of room" {
+  tab = open_tab("/")
+  enter(tab, "Budget of Displays", "31")
+  tab.click("Paint the missing ticks")
+  expect tab.is_visible("Displays can't get 31 ticks in a period of 30. Change one or the other.")
+}
