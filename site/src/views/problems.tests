@@ -1,4 +1,7 @@
+import json
 import test_tabs { open_tab }
+import ../rules/grid { Span }
+import ../rules/plan { Plan, Program }
 import ./driving { drag, enter, idle, problems }
 
 with test_tabs
@@ -69,4 +72,19 @@ test "a budget that's longer than its period isn't blamed on a lack of room" {
   enter(tab, "Budget of Displays", "31")
   tab.click("Paint the missing ticks")
   expect tab.is_visible("Displays can't get 31 ticks in a period of 30. Change one or the other.")
+}
+
+test "the page says to free some ticks just when that would help" {
+  set_time_limit(120s)
+  (period, excess) = (each(7, 60, 150), each(-1, 0, 1))
+  var full = Plan("Full", 60, 1)
+  full.put_program(Program { id: 0, name: "Hog", period: 60, budget: 1 })
+  full.put_program(Program { id: 1, name: "Radio", period, budget: period + excess })
+  full.paint(0, Span { start: 0, length: 60 }, 0)
+  tab = open_tab("/")
+  tab.store(:unsent, "plan", json.encode(full))
+  tab.click("Paint the missing ticks")
+  was_advised = tab.screen().contains("Free some ticks")
+  for target in ["Remove Hog", "Paint the missing ticks"] { tab.click(target) }
+  expect was_advised == problems(tab).is_empty()
 }
