@@ -1,11 +1,19 @@
 import json
 import test_tabs { css, open_tab }
 import ./rules/examples
+import ./views/driving { enter }
 
 with test_tabs
 
 test "the page fits a phone" {
   tab = open_tab("/")
+  tab.resize(360, 740)
+  expect not tab.overflows_horizontally(css("html"))
+}
+
+test "a step with a long name fits a phone" {
+  tab = open_tab("/")
+  enter(tab, "Name of Servos", "Flight control surface actuator monitors")
   tab.resize(360, 740)
   expect not tab.overflows_horizontally(css("html"))
 }
