@@ -18,6 +18,29 @@ test "a step with a long name fits a phone" {
   expect not tab.overflows_horizontally(css("html"))
 }
 
+test "the widest names spill out of no panel, wherever they're shown" {
+  set_time_limit(120s)
+  width = each(360, 1000)
+  var text = json.encode(examples.hidden_faults())
+  for number, name in [
+    "Air data",
+    "Navigation",
+    "Health",
+    "Altitude to screen",
+    "Three hidden faults",
+  ] {
+    text = text.replace(name, "{"W".repeat(39)}{number}")
+  }
+
+  tab = open_tab("/")
+  tab.store(:unsent, "plan", text)
+  tab.resize(width, 740)
+  tab.click("Show this chain")
+  for part in ["html", ".panel", "[role=tablist]"] {
+    expect not tab.overflows_horizontally(css(part))
+  }
+}
+
 test "nothing panics under random use" {
   set_time_limit(120s)
   open_tab("/").run_random_steps(120)
