@@ -43,6 +43,9 @@ html, body { background: light-dark(#eceff5, #0b0f16) }
   box-shadow: inset 0 0 0 1px var(--paint-edge);
 }
 
+/* A name may be one long word, which is cut short where it doesn't fit. */
+.clipped { min-width: 0; overflow: hidden; text-overflow: ellipsis; white-space: nowrap }
+
 .clash { min-width: 3px; border-block: 4px solid #e0242f; background: #e0242f80 }
 
 .panel {

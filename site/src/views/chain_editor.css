@@ -7,4 +7,5 @@
 .name { flex: 1 1 8rem; max-width: 15rem }
 .limit { width: 6.5rem }
 
-.step { display: flex; align-items: center; gap: 0.4rem }
+.step { display: flex; align-items: center; gap: 0.4rem; min-width: 0 }
+.route :global(.steps), .route :global(.steps > li) { min-width: 0; max-width: 100% }

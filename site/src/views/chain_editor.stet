@@ -67,7 +67,7 @@ view Steps(chain: Chain) {
     view row(step) {
       <span class="step" data-program={step.program}>
         <span class="swatch"></span>
-        {step.name}
+        <span class="clipped">{step.name}</span>
         <button
           class="ghost icon small"
           aria-label="Remove step {step.index + 1}"

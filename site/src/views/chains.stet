@@ -48,7 +48,7 @@ pub view Chains() {
 view TabLabel(verdict: ChainReview) {
   <span class="tab-label" class.fault={not verdict.passes}>
     <Icon name={if verdict.passes { icons.circle_check } else { icons.triangle_alert }}/>
-    {verdict.chain.name}
+    <span class="clipped">{verdict.chain.name}</span>
     if verdict.delay is :found(worst) {
       <span class="badge" class.danger={not verdict.passes} aria-hidden="true">
         "{worst.delay} / {verdict.chain.limit}"

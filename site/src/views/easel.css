@@ -21,4 +21,4 @@
 }
 #easel:is(:hover, :focus) #cursor { opacity: 1 }
 
-#readout { font-variant-numeric: tabular-nums }
+#readout { font-variant-numeric: tabular-nums; overflow-wrap: anywhere }

@@ -1,4 +1,5 @@
 .toolbox { display: flex; flex-wrap: wrap; gap: 0.4rem }
+button { max-width: 100% }
 
 button[aria-pressed="true"] {
   border-color: var(--foreground);

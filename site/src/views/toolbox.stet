@@ -13,7 +13,7 @@ pub view Toolbox() {
         data-program={program.id}
       >
         <span class="swatch"></span>
-        {program.name}
+        <span class="clipped">{program.name}</span>
       </ToolButton>
     }
     <ToolButton tool={:eraser}><Icon name={icons.eraser}/>"Erase"</ToolButton>
