@@ -38,7 +38,7 @@ pub fn top_up(program: Program) {
   match topped_up(document.saved, program) {
     some(patched) => document.change(it => it = copy patched)
     none if program.budget > program.period => toasts.show(
-      "{program.name} can't get {program.budget} ticks in a period of {program.period}. Change one or the other.",
+      "{program.name} can't get {program.budget} ticks in a period of {program.period}. Change one or the other."
     )
     none => toasts.show("No room was found for {program.name}. Free some ticks, or add a core.")
   }
