@@ -39,7 +39,8 @@ pub fn journey(chain: [Rhythm], start: Int) -> List<Run> {
   require start >= 0
   claim result.size == chain.size
   claim every step, run in result {
-    run.reads >= arrival(chain, step, start + 1)
+    chain[step].has_run(run)
+      and run.reads >= arrival(chain, step, start + 1)
       and run.writes == arrival(chain, step + 1, start + 1)
   }
 

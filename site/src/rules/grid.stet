@@ -81,7 +81,9 @@ pub fn Grid.without(self, program: ProgramId) -> Grid {
 pub fn Grid.resized(self, cycle: Cycle, core_count: CoreCount) -> Grid {
   claim result.cycle == cycle and result.cores.size == core_count
   claim every c in 0..core_count {
-    every t in 0..cycle { result.cores[c][t] == @owner(c, t) }
+    every t in 0..cycle {
+      result.cores[c][t] == if c < @cores.size and t < @cycle { @cores[c][t] } else { none }
+    }
   }
 
   cores = List.filled_by(core_count, core => List.filled_by(cycle, tick => @owner(core, tick)))

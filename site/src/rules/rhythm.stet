@@ -74,9 +74,16 @@ pub spec fn Rhythm.passed_on(self, ready: Int) -> Int {
   }
 }
 
+// Whether this is one of the runs, in whichever repeat.
+pub spec fn Rhythm.has_run(self, run: Run) -> Bool {
+  any listed in @runs {
+    run.reads % @repeat == listed.reads and run.writes - run.reads == listed.writes - listed.reads
+  }
+}
+
 pub fn Rhythm.next_run(self, ready: Int) -> Run {
   require ready >= 0
-  claim result.writes == @passed_on(ready)
+  claim @has_run(result) and result.writes == @passed_on(ready)
 
   // Data is never read before it's there, and never waits for a whole repeat.
   claim ready <= result.reads < result.writes and result.reads < ready + @repeat

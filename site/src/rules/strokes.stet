@@ -10,7 +10,8 @@ pub data Stroke { tool: Tool, from: Cell, to: Cell }
 // Paint stays on the core where it began, so that an unsteady hand can't make a clash.
 pub fn Stroke.apply(self, edit plan: Plan) {
   claim plan.programs == old plan.programs and plan.chains == old plan.chains
-  claim plan.switch_cost == old plan.switch_cost
+  claim plan.switch_cost == old plan.switch_cost and plan.tick_length == old plan.tick_length
+  claim plan.title == old plan.title
   claim plan.grid.cycle == old plan.grid.cycle and plan.grid.cores.size == old plan.grid.cores.size
   claim every core in 0..plan.grid.cores.size {
     every tick in 0..plan.grid.cycle {

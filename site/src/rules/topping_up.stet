@@ -34,6 +34,7 @@ pub fn topped_up(plan: Plan, program: Program) -> Plan? {
       and only_fills(plan.grid, after.grid, program.id)
       and (after.programs, after.chains, after.switch_cost)
         == (plan.programs, plan.chains, plan.switch_cost)
+      and (after.title, after.tick_length) == (plan.title, plan.tick_length)
   }
 
   var patched = plan
