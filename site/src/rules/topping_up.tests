@@ -42,3 +42,15 @@ test "it gives the budget, paints only idle ticks, and makes no clash" (
     }
   }
 }
+
+test "an empty computer has room for any budget that fits its period" (
+  cycle: Short,
+  period: Short,
+  budget: Short,
+  cost: Few,
+  more_cores: Few,
+) {
+  var empty = plan_of(Grid(cycle, 1 + more_cores), period, budget)
+  empty.switch_cost = cost
+  expect (topped_up(empty, empty.programs[0]) is none) == (budget > period)
+}
