@@ -41,6 +41,10 @@ These are the page's answers, and every figure depends on them.
   takes no time.
 - **Where does a delay begin?** At the start of the tick in which the sensor changes, though the
   change can only be read from the next tick. So rounding never shortens a delay.
+- **What happens to a chain when one of its programs is removed?** It loses that step, with a notice,
+  and is checked as the shorter chain. So a chain that failed may then pass.
+- **What does the export say of faults?** Each window has its own program's verdict. A failing chain,
+  or a program with no windows, isn't in the file, so every row may pass in a plan that fails.
 
 A plan has at most 1,000 ticks, 8 cores, 12 programs, and 8 chains of 8 steps. Painting lags near all
 of those limits at once. A chain whose periods take over 20,000 ticks to line up with the cycle gets
@@ -72,7 +76,8 @@ the views in site/src/views. These are proved for every plan, given the answers 
 - **No silent failure.** The list of problems has each clash, short budget and failing chain, and
   nothing else. It's empty exactly when every verdict is a pass (findings.stet).
 - **Paint.** A stroke of the brush or the eraser changes the ticks that it crosses on its first core,
-  and no others (strokes.stet). Whatever is painted or chained is one of the plan's programs, and no
+  and no others. No stroke changes anything but paint (strokes.stet). Resizing keeps all the paint
+  that still fits (grid.stet). Whatever is painted or chained is one of the plan's programs, and no
   two of those have exactly the same name (plan.stet).
 - **Paint the missing ticks.** If it finds a way, that gives the whole budget, uses only idle ticks and
   makes no new clash (topping_up.stet).
@@ -97,8 +102,8 @@ These are only tested:
 - Where a moved window lands, the figures behind the chart and the journey, whether painting the
   missing ticks finds a way, and the numbering of names.
 - All that's drawn, worded and saved, and the gestures, Undo and two tabs at once. Page tests read
-  back the figures and the positions of the bars. They've only been run in Chromium and in Stet's
-  simulated browser.
+  back the figures and the positions of the bars, and try each way to change a plan in a tab that has
+  missed a save. They've only been run in Chromium and in Stet's simulated browser.
 
 ## Stet's parts
 
