@@ -11,10 +11,11 @@ import ./views/top_bar { TopBar }
 import ./views/window_table { WindowTable }
 
 view Page() {
+  // With `on.input` here, a stroke that begins while a field is half entered would be lost.
   <div
     class="app"
     on.keydown={commands.press(event)}
-    on.input={commands.note_typing()}
+    on.beforeinput={commands.note_typing()}
     on.focusout={commands.leave_field()}
   >
     <TopBar/>
