@@ -47,4 +47,9 @@ pub fn periods(tab: BrowserTab, program: Int) -> Text {
   tab.texts(css(".periods[data-program='{program}']")).join("")
 }
 
+// The oldest comes first.
+pub fn notices(tab: BrowserTab) -> List<Text> { tab.texts(css(".toast > span")).reversed() }
+
+pub fn delays(tab: BrowserTab) -> List<Text> { tab.texts(css(".tab-label .badge")) }
+
 pub fn problems(tab: BrowserTab) -> List<Text> { tab.texts(css("#problems .fault p")) }

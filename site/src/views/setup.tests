@@ -1,5 +1,5 @@
 import test_tabs { css, open_tab }
-import ./driving { drag, enter, extents, idle, periods }
+import ./driving { delays, drag, enter, extents, idle, notices, periods, problems }
 
 with test_tabs
 
@@ -61,6 +61,28 @@ test "removing the program that's on the brush puts the brush down" {
   expect tab.is_visible("Removed Air data, which shortens 2 chains. You can undo it.")
   drag(tab, 1, 0, 4)
   expect idle(tab) == ["21 idle", "7 idle"]
+}
+
+test "a program that's a step of a chain isn't removed, but any other is" {
+  tab = open_tab("/")
+  for target in ["Remove Displays", "Remove Air data"] { tab.click(target) }
+  expect notices(tab) == [
+    "Displays wasn't removed, since it's in “Altitude to screen”. Remove those steps first.",
+    "Air data wasn't removed, since it's in “Gust to elevator” and “Altitude to screen”. Remove those steps first.",
+  ]
+  expect delays(tab) == ["36 / 40", "84 / 80"] and problems(tab).size == 2
+  expect tab.is_disabled("Undo") and tab.count(css("#windows tbody tr")) == 15
+  tab.click("Remove Health")
+  expect notices(tab).last() == "Removed Health. You can undo it."
+  expect tab.count(css("#windows tbody tr")) == 13 and problems(tab).size == 2
+}
+
+test "a program can be removed once its step has been" {
+  tab = open_tab("/")
+  for target in ["Show this chain", "Remove step 3"] { tab.click(target) }
+  expect tab.is_visible("A change in tick 21 reaches the output after 55 ticks.")
+  tab.click("Remove Displays")
+  expect delays(tab) == ["36 / 40", "55 / 80"] and tab.is_visible("All checks pass")
 }
 
 test "shrinking the computer says what it cuts off" {
