@@ -118,10 +118,7 @@ pub fn Plan.put_program(edit self, program: Program) {
 // Its windows go too, and so do its steps in the chains.
 pub fn Plan.remove_program(edit self, id: ProgramId) {
   claim @grid == (old @grid).without(id) and @programs == (old @programs).filter(it => it.id != id)
-  claim @chains.size == old @chains.size
-  claim every index, chain in old @chains {
-    @chains[index] == Chain { ..chain, steps: chain.steps.filter(step => step != id) }
-  }
+  claim identical(self, Plan { ..old self, grid: @grid, programs: @programs })
 
   @grid = @grid.without(id)
   @chains = @chains.map(chain => Chain { ..chain, steps: chain.steps.filter(step => step != id) })

@@ -198,3 +198,17 @@ test "the largest plan gets the verdicts that playing it does" {
   expect expect_as_played(largest).chains
     .all(it => it.delay is :found(Worst { repeat: 20_000, .. }))
 }
+
+fn outcomes(source: Plan) -> List<(Chain, Delay, Bool)> {
+  Review.of(source).chains.map(it => (it.chain, it.delay, it.passes))
+}
+
+test "removing a program changes no chain's steps, delay or verdict" (seed: u32) {
+  set_time_limit(120s)
+  var edited = random_plan(seed)
+  (before, programs) = (outcomes(edited), copy edited.programs)
+  for program in programs { edited.remove_program(program.id) }
+  expect outcomes(edited) == before
+  expect edited.programs
+    == programs.filter(it => before.any(((chain, _, _)) => chain.steps.has(it.id)))
+}
