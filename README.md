@@ -41,8 +41,7 @@ These are the page's answers, and every figure depends on them.
   takes no time.
 - **Where does a delay begin?** At the start of the tick in which the sensor changes, though the
   change can only be read from the next tick. So rounding never shortens a delay.
-- **What happens to a chain when one of its programs is removed?** It loses that step, with a notice,
-  and is checked as the shorter chain. So a chain that failed may then pass.
+- **Can a chain's program be removed?** Not until its steps have been. The page names those chains.
 - **What does the export say of faults?** Each window has its own program's verdict. A failing chain,
   or a program with no windows, isn't in the file, so every row may pass in a plan that fails.
 
@@ -79,6 +78,8 @@ the views in site/src/views. These are proved for every plan, given the answers 
   and no others. No stroke changes anything but paint (strokes.stet). Resizing keeps all the paint
   that still fits (grid.stet). Whatever is painted or chained is one of the plan's programs, and no
   two of those have exactly the same name (plan.stet).
+- **Removing a program.** It goes, with its paint, exactly when it's in no chain, and nothing else
+  changes (plan.stet). Every chain keeps its steps, its delay and its verdict (proofs/review.stet).
 - **Paint the missing ticks.** If it finds a way, that gives the whole budget, uses only idle ticks and
   makes no new clash (topping_up.stet).
 

@@ -115,13 +115,24 @@ pub fn Plan.put_program(edit self, program: Program) {
   }
 }
 
-// Its windows go too, and so do its steps in the chains.
-pub fn Plan.remove_program(edit self, id: ProgramId) {
-  claim @grid == (old @grid).without(id) and @programs == (old @programs).filter(it => it.id != id)
-  claim identical(self, Plan { ..old self, grid: @grid, programs: @programs })
+// The names of the chains that have this program as a step, in the plan's order.
+pub fn Plan.chains_through(self, id: ProgramId) -> List<Name> {
+  claim result.is_empty() == every chain in @chains { not chain.steps.has(id) }
 
+  @chains.filter(chain => chain.steps.has(id)).map(chain => chain.name)
+}
+
+// Its windows go too. A step of a chain stays, since the shorter chain could pass in its place.
+pub fn Plan.remove_program(edit self, id: ProgramId) {
+  claim identical(self, Plan { ..old self, grid: @grid, programs: @programs })
+  claim if any chain in @chains { chain.steps.has(id) } {
+    identical(self, old self)
+  } else {
+    @grid == (old @grid).without(id) and @programs == (old @programs).filter(it => it.id != id)
+  }
+
+  if not @chains_through(id).is_empty() { return }
   @grid = @grid.without(id)
-  @chains = @chains.map(chain => Chain { ..chain, steps: chain.steps.filter(step => step != id) })
   @programs.retain(program => program.id != id)
 }
 

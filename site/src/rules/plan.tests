@@ -1,11 +1,16 @@
 import ./examples
 
-test "a removed program leaves no paint and no steps, and frees its id" {
+test "a removed program leaves no paint, and frees its id" {
   var edited = examples.fly_by_wire()
   expect edited.grid.painted_ticks() == 107 and edited.free_id() == 6
-  edited.remove_program(0)
-  expect edited.grid.painted_ticks() == 92 and edited.free_id() == 0
-  expect edited.chains[0].steps == [1, 2] and edited.chains[1].steps == [3, 4]
+  edited.remove_program(5)
+  expect edited.grid.painted_ticks() == 94 and edited.free_id() == 5
+}
+
+test "a chain that visits a program twice is named once" {
+  var edited = examples.fly_by_wire()
+  edited.put_chain(0, Chain { ..edited.chains[0], steps: [4, 1, 4] })
+  expect edited.chains_through(4) == ["Gust to elevator", "Altitude to screen"]
 }
 
 test "a name is taken whatever its case, but not by its own program" {

@@ -10,6 +10,8 @@ import ./plan { Chain, Plan, Program, is_listed }
 import ./rhythm { Rhythm, periods_give_rhythm }
 import ./windows { SwitchCost, Window, are_windows_of, windows_of, working_ticks, works_at }
 
+part proofs/review
+
 pub data ProgramReview {
   program: Program,
   working: Working,

@@ -1,4 +1,5 @@
 // The changes that are made by fields and buttons, and what the page says about them.
+import locale
 import widgets/toasts
 import ../rules/grid { CoreCount, Cycle }
 import ../rules/plan { Name, Program }
@@ -45,13 +46,15 @@ pub fn top_up(program: Program) {
 }
 
 pub fn remove_program(program: Program) {
-  chain_count = document.saved.chains.count(chain => chain.steps.has(program.id))
+  chains = document.saved.chains_through(program.id).map(name => "“{name}”")
   if not document.change(it => it.remove_program(program.id)) { return }
-  effect = if chain_count == 0 {
-    ""
+  if chains.is_empty() {
+    toasts.show("Removed {program.name}. You can undo it.")
   } else {
-    ", which shortens {chain_count.with_noun("chain", "chains")}"
+    toasts.show(
+      "{program.name} wasn't removed, since it's in {locale.list(chains)}. Remove those steps first.",
+      kind: :warning,
+      duration: 10s,
+    )
   }
-
-  toasts.show("Removed {program.name}{effect}. You can undo it.")
 }

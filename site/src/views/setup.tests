@@ -57,10 +57,9 @@ test "there can be twelve programs" {
 
 test "removing the program that's on the brush puts the brush down" {
   tab = open_tab("/")
-  tab.click("Remove Air data")
-  expect tab.is_visible("Removed Air data, which shortens 2 chains. You can undo it.")
-  drag(tab, 1, 0, 4)
-  expect idle(tab) == ["21 idle", "7 idle"]
+  for target in ["Paint Health", "Remove Health"] { tab.click(target) }
+  drag(tab, 2, 26, 30)
+  expect idle(tab) == ["6 idle", "20 idle"]
 }
 
 test "a program that's a step of a chain isn't removed, but any other is" {

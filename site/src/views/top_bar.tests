@@ -28,9 +28,9 @@ test "Undo in the middle of a stroke takes back only that stroke" {
 
 test "Undo brings back a removed program with its windows" {
   tab = open_tab("/")
-  tab.click("Remove Displays")
+  tab.click("Remove Health")
   tab.click("Undo")
-  expect periods(tab, 4) == "Displays 8 / 8 6 / 8"
+  expect periods(tab, 5) == "Health 11 / 10"
 }
 
 test "two tabs keep each other's changes, and neither can undo the other's" {
