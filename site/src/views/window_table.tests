@@ -1,5 +1,5 @@
 import csv
-import test_tabs { BrowserTab, css, open_tab }
+import test_tabs { BrowserTab, css, open_tab, role }
 import ./driving { drag, enter }
 
 with test_tabs
@@ -41,4 +41,24 @@ test "a window that stops at the end of the cycle doesn't wrap" {
   tab.click("Paint Servos")
   drag(tab, 1, 58, 59)
   expect exported(tab)[9] == "1|Servos|53|7|1|6|no|26.5|3.5|60|500|Passes"
+}
+
+fn count_ending(tab: BrowserTab, ending: Str) -> (Int, Int) {
+  rows = exported(tab)[1..]
+  (rows.count(row => row.ends_with(ending)), rows.size)
+}
+
+test "every row of the export says whether the whole plan passes" {
+  tab = open_tab("/")
+  enter(tab, "Budget of Displays", "6")
+  expect count_ending(tab, "|Passes|Passes") == (15, 15)
+  expect exported(tab)[0].ends_with("|tick_us|check|plan_check")
+  tab.click(role(:tab, "Altitude to screen"))
+  enter(tab, "Limit, in ticks", "61")
+  expect count_ending(tab, "|Passes|Fails") == (15, 15)
+  expect exported(tab)[1] == "1|Air data|0|5|1|4|no|0|2.5|60|500|Passes|Fails"
+  enter(tab, "Limit, in ticks", "62")
+  expect count_ending(tab, "|Passes|Passes") == (15, 15)
+  tab.click("Add a program")
+  expect count_ending(tab, "|Passes|Fails") == (15, 15)
 }
