@@ -1,3 +1,4 @@
+import ./findings { findings_of }
 import ./grid { Grid, Span }
 import ./plan { Microseconds }
 import ./player { played_grants, played_pass }
@@ -17,6 +18,7 @@ data Line {
   cycle: Int,
   tick_us: Int,
   check: Text,
+  plan_check: Text,
 }
 
 Line is csv.Csv
@@ -61,6 +63,23 @@ test "the file grants each period what playing the plan does, and says who passe
     for number, granted in played_grants(source, program) {
       ticks = List.filled_by(program.period, offset => number * program.period + offset)
       expect ticks.count(tick => works[tick % cycle]) == granted
+    }
+  }
+}
+
+// A random plan nearly always fails, so what fails is taken out, a piece at a time, until it
+// passes.
+test "the file says that the plan passes just when it has no problem" (seed: u32) {
+  set_time_limit(120s)
+  var source = random_plan(seed)
+  loop {
+    last_problem = findings_of(source, Review.of(source)).last()
+    verdict = if last_problem is none { "Passes" } else { "Fails" }
+    expect exported(source).all(line => line.plan_check == verdict)
+    match last_problem?.subject {
+      some(:chain(index)) => source.remove_chain(index)
+      some(:clash(id) | :budget(id)) => source.remove_program(id)
+      none => break
     }
   }
 }
