@@ -42,8 +42,8 @@ These are the page's answers, and every figure depends on them.
 - **Where does a delay begin?** At the start of the tick in which the sensor changes, though the
   change can only be read from the next tick. So rounding never shortens a delay.
 - **Can a chain's program be removed?** Not until its steps have been. The page names those chains.
-- **What does the export say of faults?** Each window has its own program's verdict. A failing chain,
-  or a program with no windows, isn't in the file, so every row may pass in a plan that fails.
+- **What does the export say of faults?** `check` is the verdict on the window's own program.
+  `plan_check` is the same on every row: `Passes` if the page lists no problem, and `Fails` otherwise.
 
 A plan has at most 1,000 ticks, 8 cores, 12 programs, and 8 chains of 8 steps. Painting lags near all
 of those limits at once. A chain whose periods take over 20,000 ticks to line up with the cycle gets
@@ -99,7 +99,8 @@ These are only tested:
   time, with up to 1,000 ticks, 8 cores, 12 programs and 8 steps, and has to find the same budgets,
   delays and verdicts. It also plays the largest plan, and both sides of the 20,000 ticks.
 - The text of the CSV, and its milliseconds. Random plans' files are read back, and have to give the
-  same paint and the same ticks in each period.
+  same paint and the same ticks in each period, and to say that the plan passes just when its list of
+  problems is empty.
 - Where a moved window lands, the figures behind the chart and the journey, whether painting the
   missing ticks finds a way, and the numbering of names.
 - All that's drawn, worded and saved, and the gestures, Undo and two tabs at once. Page tests read

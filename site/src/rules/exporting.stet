@@ -2,6 +2,7 @@
 import csv
 import fields
 import ./clashes { is_on_two_cores }
+import ./findings { findings_of }
 import ./plan { Plan, Program }
 import ./review { Review, review_for, should_pass }
 import ./windows { Window, work_agrees, works_at }
@@ -111,14 +112,17 @@ table check_text(passes: Bool, clashes: Bool) -> Str {
   false | false => "Short of budget"
 }
 
-// Times are in ticks. Each row has the cycle and the tick's length, so that the file stands alone.
+// Times are in ticks. Each row has the cycle, the tick's length and the whole plan's verdict, so
+// that the file stands alone.
 pub fn csv_of(plan: Plan) -> Text {
+  review = Review.of(plan)
+  plan_check = if findings_of(plan, review).is_empty() { "Passes" } else { "Fails" }
   var out = csv.Writer.for_people(',', [:general, :words])
   out.write_row([
     "core", "program", "start", "length", "switching", "working", "wraps", "start_ms", "length_ms",
-    "cycle", "tick_us", "check",
+    "cycle", "tick_us", "check", "plan_check",
   ])
-  for row in rows_of(plan, Review.of(plan)) {
+  for row in rows_of(plan, review) {
     out.write_row([
       "{row.core}",
       row.program,
@@ -132,6 +136,7 @@ pub fn csv_of(plan: Plan) -> Text {
       "{plan.grid.cycle}",
       "{plan.tick_length}",
       row.check,
+      plan_check,
     ])
   }
 

@@ -23,24 +23,24 @@ test "the export has the same windows" {
   lines = exported(tab)
   expect tab.downloads()[0].name == "Fly-by-wire computer windows.csv" and lines.size == 16
   expect lines[0]
-    == "core|program|start|length|switching|working|wraps|start_ms|length_ms|cycle|tick_us|check"
-  expect lines[2] == "1|Control law|5|8|1|7|no|2.5|4|60|500|Passes"
-  expect lines[14] == "2|Displays|46|7|1|6|no|23|3.5|60|500|Short of budget"
-  expect lines[15] == "2|Health|57|6|1|5|yes|28.5|3|60|500|Passes"
+    == "core|program|start|length|switching|working|wraps|start_ms|length_ms|cycle|tick_us|check|plan_check"
+  expect lines[2] == "1|Control law|5|8|1|7|no|2.5|4|60|500|Passes|Fails"
+  expect lines[14] == "2|Displays|46|7|1|6|no|23|3.5|60|500|Short of budget|Fails"
+  expect lines[15] == "2|Health|57|6|1|5|yes|28.5|3|60|500|Passes|Fails"
 }
 
 test "the export flags a clash, and keeps an awkward name in one cell" {
   tab = open_tab("/")
   enter(tab, "Name of Air data", `Air, "raw"`)
   drag(tab, 2, 3, 3)
-  expect exported(tab)[10] == `2|Air, "raw"|3|1|1|0|no|1.5|0.5|60|500|On two cores`
+  expect exported(tab)[10] == `2|Air, "raw"|3|1|1|0|no|1.5|0.5|60|500|On two cores|Fails`
 }
 
 test "a window that stops at the end of the cycle doesn't wrap" {
   tab = open_tab("/")
   tab.click("Paint Servos")
   drag(tab, 1, 58, 59)
-  expect exported(tab)[9] == "1|Servos|53|7|1|6|no|26.5|3.5|60|500|Passes"
+  expect exported(tab)[9] == "1|Servos|53|7|1|6|no|26.5|3.5|60|500|Passes|Fails"
 }
 
 fn count_ending(tab: BrowserTab, ending: Str) -> (Int, Int) {
