@@ -8,6 +8,16 @@ fn open(tab: BrowserTab, name: Str, contents: Str) {
   tab.type(css("input[type=file]"), name)
 }
 
+fn start_afresh(tab: BrowserTab) {
+  for target in ["New", "Empty computer"] { tab.click(target) }
+}
+
+fn is_asking(tab: BrowserTab) -> Bool { tab.is_visible(css("dialog")) }
+
+fn paint_a_tick(tab: BrowserTab) {
+  for key in ["end", "space", "space"] { tab.press_in(css("#easel"), key) }
+}
+
 test "a plan can be built from nothing" {
   tab = open_tab("/")
   tab.click("New")
@@ -55,4 +65,40 @@ test "a saved plan opens in another browser, and a damaged one changes nothing" 
   expect idle(other) == ["6 idle", "7 idle"]
   open(other, "plan.json", text)
   expect idle(other) == ["6 idle", "7 idle", "60 idle"]
+}
+
+test "New asks before it replaces a plan that's in no file, and can save it first" {
+  tab = open_tab("/")
+  for target in ["New", "Example: hidden faults"] { tab.click(target) }
+  expect not is_asking(tab)
+  enter(tab, "Title", "Cabinet")
+  cabinet = tab.stored(:unsent, "plan")
+  start_afresh(tab)
+  expect is_asking(tab)
+  tab.click("Cancel")
+  expect not is_asking(tab) and tab.stored(:unsent, "plan") == cabinet and tab.downloads() == []
+  start_afresh(tab)
+  tab.click("Save and continue")
+  expect tab.downloads().map(file => (file.name, some(file.text()))) == [("Cabinet.json", cabinet)]
+  expect not is_asking(tab) and tab.is_visible("Nothing to check yet")
+  tab.click("Undo")
+  expect tab.value("Title") == "Cabinet" and tab.stored(:unsent, "plan") == cabinet
+}
+
+test "Open asks only once the plan differs from its file, and not for a file that's refused" {
+  tab = open_tab("/")
+  enter(tab, "Title", "Cabinet")
+  tab.click("Save")
+  cabinet = tab.downloads()[0].text()
+  start_afresh(tab)
+  expect not is_asking(tab) and tab.is_visible("Nothing to check yet")
+  open(tab, "Cabinet.json", cabinet)
+  expect not is_asking(tab) and tab.value("Title") == "Cabinet"
+  paint_a_tick(tab)
+  open(tab, "hello.json", "hello")
+  expect not is_asking(tab) and tab.is_visible("hello.json isn't a plan that this page can read.")
+  open(tab, "Cabinet.json", cabinet)
+  expect is_asking(tab) and idle(tab) == ["5 idle", "7 idle"]
+  tab.click("Continue without saving")
+  expect idle(tab) == ["6 idle", "7 idle"] and tab.downloads().size == 1
 }
