@@ -1,5 +1,7 @@
+import json
 import test_tabs { BrowserTab, css, open_tab }
-import ./driving { drag, enter, idle, problems }
+import ../rules/plan { Plan }
+import ./driving { drag, enter, idle, notices, problems }
 
 with test_tabs
 
@@ -101,4 +103,95 @@ test "Open asks only once the plan differs from its file, and not for a file tha
   expect is_asking(tab) and idle(tab) == ["5 idle", "7 idle"]
   tab.click("Continue without saving")
   expect idle(tab) == ["6 idle", "7 idle"] and tab.downloads().size == 1
+}
+
+// What may have been done in a tab before its plan is replaced.
+type Deed =
+  | edit_it
+  | undo
+  | save
+  | export
+  | reload
+  | open_other
+  | open_same
+  | open_damaged
+  | cancel_open
+  | save_and_start_afresh
+  | save_in_other_tab
+
+fn plan_called(title: Str) -> Text { json.encode(Plan(title, 10, 1)) }
+
+fn carry_out(tab: BrowserTab, deed: Deed) {
+  match deed {
+    :edit_it => enter(tab, "Title", "{tab.value("Title")}+")
+    :undo => tab.click("Undo")
+    :save => tab.click("Save")
+    :export => tab.click("Export as CSV")
+    :reload => tab.reload()
+    :open_other => open(tab, "other.json", plan_called("Other"))
+    :open_same => open(tab, "same.json", tab.stored(:unsent, "plan") else panic("none is kept"))
+    :open_damaged => open(tab, "damaged.json", "hello")
+    :cancel_open => {
+      open(tab, "other.json", plan_called("Other"))
+      tab.press("escape")
+    }
+    :save_and_start_afresh => {
+      start_afresh(tab)
+      tab.click("Save and continue")
+    }
+    :save_in_other_tab => open_tab("/").click("Save")
+  }
+}
+
+// After these, the plan is one that New offers, or the last that this tab saved or opened.
+const safe_pasts: List<List<Deed>> = [
+  [:edit_it, :undo],
+  [:edit_it, :save, :edit_it, :undo],
+  [:edit_it, :save, :open_damaged],
+  [:edit_it, :save, :edit_it, :cancel_open, :undo],
+  [:edit_it, :open_same],
+  [:edit_it, :save_and_start_afresh, :undo],
+  [:edit_it, :save, :undo],
+  [:open_other],
+]
+
+const unsaved_pasts: List<List<Deed>> = [
+  [:edit_it, :export],
+  [:edit_it, :cancel_open],
+  [:edit_it, :save, :edit_it],
+  [:edit_it, :save, :reload],
+  [:edit_it, :save, :edit_it, :save, :undo],
+  [:edit_it, :save, :open_other, :undo],
+  [:edit_it, :save_in_other_tab],
+  [:open_other, :edit_it],
+  [:open_other, :reload],
+]
+
+test "whatever came before, New and Open ask just when the plan could be lost" {
+  set_time_limit(120s)
+  past = each(safe_pasts + unsaved_pasts)
+  tab = open_tab("/")
+  for deed in past { carry_out(tab, deed) }
+  (title, download_count) = (tab.value("Title"), tab.downloads().size)
+  for is_file in [false, true] {
+    if is_file { open(tab, "next.json", plan_called("Next")) } else { start_afresh(tab) }
+    expect is_asking(tab) == unsaved_pasts.has(past)
+    expect (tab.value("Title") == title) == is_asking(tab)
+    if is_asking(tab) { tab.press("escape") } else { tab.click("Undo") }
+    expect tab.value("Title") == title and tab.downloads().size == download_count
+  }
+}
+
+test "no answer replaces what another tab saved while the question was open" {
+  set_time_limit(120s)
+  (answer, is_heard) = (each("Save and continue", "Continue without saving"), each(true, false))
+  tab = open_tab("/")
+  enter(tab, "Title", "Cabinet")
+  start_afresh(tab)
+  tab.store(:unsent, "plan", plan_called("Theirs"), is_heard: is_heard)
+  tab.click(answer)
+  expect tab.stored(:unsent, "plan") == plan_called("Theirs") and tab.value("Title") == "Theirs"
+  expect not is_asking(tab) and tab.downloads() == []
+  expect notices(tab)
+    == ["Another tab had changed this plan, so your change wasn't made. Here's the latest."]
 }
