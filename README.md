@@ -23,6 +23,11 @@ No two programs may have one name, whatever its case or the spaces around it. A 
 is refused. If the browser kept such a plan from an earlier version of the page, the later program
 gets a number, as in "Servos (2)". Chains may share a name.
 
+**New** and **Open** ask before they replace a plan, and can save it first. They don't ask if it's one
+of the three that New offers, the one that this tab last saved or opened since the page was loaded, or
+the same as the new one. If another tab saves while the question is open, an answer neither replaces
+nor downloads anything, and the page says so.
+
 Undo covers the last 200 changes, including New and Open, until you reload or another tab saves. A tab
 that slept through such a save refuses your next change, says so, and shows the latest plan. In a
 field, Ctrl+Z undoes typing until you enter it, and after that it undoes the change to the plan.
@@ -103,9 +108,10 @@ These are only tested:
   problems is empty.
 - Where a moved window lands, the figures behind the chart and the journey, whether painting the
   missing ticks finds a way, and the numbering of names.
-- All that's drawn, worded and saved, and the gestures, Undo and two tabs at once. Page tests read
-  back the figures and the positions of the bars, and try each way to change a plan in a tab that has
-  missed a save. They've only been run in Chromium and in Stet's simulated browser.
+- All that's drawn, worded and saved, and the gestures, Undo, when New and Open ask, and two tabs at
+  once. Page tests read back the figures and the positions of the bars, and try each way to change a
+  plan in a tab that has missed a save. They've only been run in Chromium and in Stet's simulated
+  browser.
 
 ## Stet's parts
 

@@ -2,9 +2,11 @@ import widgets/toasts
 import widgets/tooltips
 import ./state/commands
 import ./state/document
+import ./state/files
 import ./views/chains { Chains }
 import ./views/help { Help }
 import ./views/problems { Problems }
+import ./views/save_question { SaveQuestion }
 import ./views/setup { Computer, Programs }
 import ./views/timetable { Timetable }
 import ./views/top_bar { TopBar }
@@ -31,6 +33,7 @@ view Page() {
       <WindowTable/>
     </main>
     if commands.shows_help { <Help/> }
+    if files.question is some(question) { <SaveQuestion question={question}/> }
     <toasts.ToastList/>
     <tooltips.Tooltips/>
   </div>

@@ -30,6 +30,10 @@ pub fn hidden_faults() -> Plan {
   example
 }
 
+pub fn is_example(plan: Plan) -> Bool {
+  plan == blank() or plan == fly_by_wire() or plan == hidden_faults()
+}
+
 // The control loop runs three times a cycle on the first core, and the second core is left idle.
 fn flight_computer(title: Str) -> Plan {
   var example = Plan(title, 60, 2)

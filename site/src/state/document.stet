@@ -54,8 +54,9 @@ pub fn redo_step() {
 
 // A tab that's asleep misses what others save. A change is worked out from the plan on the screen,
 // so making it to a newer one could erase their work.
-fn confirm_current() -> Bool {
-  seen = @revision
+pub fn confirm_current() -> Bool { confirm_still(@revision) }
+
+pub fn confirm_still(seen: Int) -> Bool {
   @store.read_again()
   if @revision == seen { return true }
   toasts.show(

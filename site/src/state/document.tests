@@ -69,6 +69,8 @@ fn use(tab: BrowserTab, control: Control) {
     :undo => tab.click("Undo")
     :redo => tab.click("Redo")
   }
+
+  if tab.is_visible("Continue without saving") { tab.click("Continue without saving") }
 }
 
 fn kept(tab: BrowserTab) -> Plan? { json.try_decode<Plan>(try tab.stored(:unsent, "plan")) }

@@ -7,9 +7,11 @@ import ../state/files
 pub view PlanButtons() {
   <Menu class="ghost">
     view label() { "New" }
-    <MenuItem on.click={files.open(examples.blank())}>"Empty computer"</MenuItem>
-    <MenuItem on.click={files.open(examples.fly_by_wire())}>"Example: fly-by-wire"</MenuItem>
-    <MenuItem on.click={files.open(examples.hidden_faults())}>"Example: hidden faults"</MenuItem>
+    <MenuItem on.click={files.start_from(examples.blank())}>"Empty computer"</MenuItem>
+    <MenuItem on.click={files.start_from(examples.fly_by_wire())}>"Example: fly-by-wire"</MenuItem>
+    <MenuItem on.click={files.start_from(examples.hidden_faults())}>
+      "Example: hidden faults"
+    </MenuItem>
   </Menu>
   <uploads.FileButton
     class="ghost"
