@@ -42,6 +42,20 @@ test "a new chain fails until it has steps, and may visit a program twice" {
   expect tab.texts(css(".step")) == ["Air data", "Servos"]
 }
 
+test "a chain can't take another's name, though it may take a program's" {
+  tab = open_tab("/")
+  enter(tab, "Chain name", "altitude to SCREEN")
+  expect tab.is_visible("There's already a chain called altitude to SCREEN.")
+  expect tab.value("Chain name") == "Gust to elevator" and tab.is_disabled("Undo")
+  for name in ["Servos", "Chain 3", "chain 3"] {
+    enter(tab, "Chain name", name)
+    expect tab.texts(css(".tab-label .clipped")) == [name, "Altitude to screen"]
+  }
+
+  tab.click("Add a chain")
+  expect tab.value("Chain name") == "Chain 4"
+}
+
 test "putting the steps in another order changes the delay" {
   tab = open_tab("/")
   tab.focus(css(".steps > li:first-child > button"))

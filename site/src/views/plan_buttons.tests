@@ -1,7 +1,7 @@
 import json
 import test_tabs { BrowserTab, css, open_tab }
 import ../rules/plan { Plan }
-import ./driving { drag, enter, idle, notices, problems }
+import ./driving { delays, drag, enter, idle, notices, periods, problems }
 
 with test_tabs
 
@@ -48,12 +48,40 @@ test "the second example has one fault of each kind" {
   expect tab.value("Title") == "Fly-by-wire computer"
 }
 
-test "a file in which two programs have one name doesn't open" {
+const renamings = "Names have to differ, so the program “Servos” is now “Servos (2)” and the chain “loop” is now “loop (2)”."
+
+fn with_namesakes() -> Text {
+  json.encode(examples.fly_by_wire())
+    .replace("Health", "Servos")
+    .replace("Gust to elevator", "Loop")
+    .replace("Altitude to screen", "loop")
+}
+
+test "an older plan's namesakes get numbers, whether it's in a file or in the browser" {
+  is_file = each(true, false)
   tab = open_tab("/")
-  tab.click("Save")
-  open(tab, "twins.json", tab.downloads()[0].text().replace(`"Health"`, `"SERVOS"`))
-  expect tab.is_visible("twins.json wasn't opened, since it has two programs called SERVOS.")
-  expect tab.value("Name of Health") == "Health" and tab.is_disabled("Undo")
+  if is_file {
+    open(tab, "twins.json", with_namesakes())
+  } else {
+    tab.store(:unsent, "plan", with_namesakes())
+    tab.reload()
+  }
+
+  expect notices(tab).has(renamings) == is_file and periods(tab, 5) == "Servos (2) 11 / 10"
+  expect tab.texts(css(".tab-label .clipped")) == ["Loop", "loop (2)"]
+  expect delays(tab) == ["36 / 40", "84 / 80"]
+  enter(tab, "Limit, in ticks", "41")
+  expect delays(tab) == ["36 / 41", "84 / 80"]
+}
+
+test "what was renamed is told when the file is opened, even if that changes nothing" {
+  tab = open_tab("/")
+  enter(tab, "Title", "Cabinet")
+  open(tab, "twins.json", with_namesakes())
+  expect notices(tab) == []
+  tab.click("Continue without saving")
+  open(tab, "twins.json", with_namesakes())
+  expect notices(tab).count(text => text == renamings) == 2 and not is_asking(tab)
 }
 
 test "a saved plan opens in another browser, and a damaged one changes nothing" {

@@ -92,6 +92,16 @@ test "shrinking the computer says what it cuts off" {
   expect idle(tab) == ["4 idle", "5 idle", "55 idle"]
 }
 
+test "a program can't take a name that reads like another's" {
+  tab = open_tab("/")
+  for name in ["Air  data", "A\u{200b}ir data"] {
+    enter(tab, "Name of Servos", name)
+    expect tab.value("Name of Servos") == "Servos"
+  }
+
+  expect notices(tab).size == 2 and tab.is_disabled("Undo")
+}
+
 test "two tabs can't give two programs one name" {
   (tab, other) = (open_tab("/"), open_tab("/"))
   tab.type("Name of Health", "Radio")
