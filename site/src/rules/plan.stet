@@ -44,6 +44,11 @@ pub type Plan {
     }
   }
   claim @chains.size <= max_chains
+  // A problem knows its chain by name too.
+  // allow(slow-guard): There are at most 8 chains.
+  claim every later in 0..@chains.size {
+    every earlier in 0..later { @chains[earlier].name != @chains[later].name }
+  }
   // allow(slow-guard): There are at most 8 chains of 8 steps.
   claim every chain in @chains {
     every id in chain.steps { is_listed(@programs, id) }

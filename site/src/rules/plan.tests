@@ -27,3 +27,47 @@ test "a plan reads back from JSON, unless it has been damaged" {
   expect json.try_decode<Plan>(text.replace(`"period":20`, `"period":0`)) is none
   expect json.try_decode<Plan>(text.replace(`"steps":[0,`, `"steps":[7,`)) is none
 }
+
+// The ways to write a name that leave it reading as it did.
+table Gap  | text: Str {
+  one      | " "
+  two      | "  "
+  tabbed   | "\t"
+  unbroken | "\u{a0} "
+  hidden   | " \u{200b} "
+}
+
+data Spelling { is_upper: Bool, gap: Gap, margin: Gap?, zero_widths: List<u8> }
+
+fn Spelling.of(self, name: Str) -> Text {
+  var spelled = if @is_upper { unicode.upper(name) } else { Text(name) }
+  for place in @zero_widths {
+    before = spelled.first_chars(place % 12)
+    spelled = "{before}\u{200b}{spelled[before.size..]}"
+  }
+
+  margin = @margin?.text else ""
+  "{margin}{spelled.replace(" ", @gap.text)}{margin}"
+}
+
+// Those with a Cyrillic а, a full-width Ａ or a joiner only look like the first.
+const distinct_names: List<Text> = [
+  "Air data",
+  "Airdata",
+  "A ir data",
+  "Аir data",
+  "Ａir data",
+  "A\u{200d}ir data",
+  "E\u{301}cran",
+  "Ecran",
+]
+
+test "two names are the same just when they're spellings of one" (one: Spelling, other: Spelling) {
+  for name in distinct_names {
+    for other_name in distinct_names {
+      expect is_same_name(one.of(name), other.of(other_name)) == (name == other_name)
+    }
+  }
+}
+
+expect is_same_name("E\u{200b}\u{301}cran", "écran")
