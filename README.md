@@ -19,9 +19,12 @@ it's a sketching aid and not a certification tool.
 4. Add a chain to see its longest delay, the start that produces it, and the data's journey.
 5. Export the windows as CSV. **Save** and **Open** carry a whole plan as a file.
 
-No two programs may have one name, whatever its case or the spaces around it. A file in which they do
-is refused. If the browser kept such a plan from an earlier version of the page, the later program
-gets a number, as in "Servos (2)". Chains may share a name.
+No two programs may have one name, and nor may two chains, though a chain may have a program's. Case
+and outer spaces are ignored, a run of spaces counts as one, and a zero-width space (U+200B) as nothing.
+A tab or a no-break space is a space too. Other look-alike letters stay different, such as a Latin "a"
+and a Cyrillic "а". In a plan from a file or from the browser, each later namesake gets a number, as in
+"Servos (2)", and is cut short only if that would take it past 40 letters. For a file, a notice says
+what was renamed.
 
 **New** and **Open** ask before they replace a plan, and can save it first. They don't ask if it's one
 of the three that New offers, the one that this tab last saved or opened since the page was loaded, or
@@ -82,7 +85,7 @@ the views in site/src/views. These are proved for every plan, given the answers 
 - **Paint.** A stroke of the brush or the eraser changes the ticks that it crosses on its first core,
   and no others. No stroke changes anything but paint (strokes.stet). Resizing keeps all the paint
   that still fits (grid.stet). Whatever is painted or chained is one of the plan's programs, and no
-  two of those have exactly the same name (plan.stet).
+  two programs, or two chains, have exactly the same name (plan.stet).
 - **Removing a program.** It goes, with its paint, exactly when it's in no chain, and nothing else
   changes (plan.stet). Every chain keeps its steps, its delay and its verdict (proofs/review.stet).
 - **Paint the missing ticks.** If it finds a way, that gives the whole budget, uses only idle ticks and
@@ -93,10 +96,9 @@ the review to be that of the same plan, and that the page passes it is only test
 
 These are checked as the page runs:
 
-- A plan that's read from a file or from the browser is refused if it breaks a limit or one of the
-  plan's claims.
-- Every change to a program is refused if its name matches another's, ignoring case and the spaces
-  around it. So is a file with two such names.
+- A plan that's read from a file or from the browser is refused if, once its namesakes have numbers,
+  it breaks a limit or one of the plan's claims.
+- Every change to a program or a chain is refused if its name counts as the same as another's.
 
 These are only tested:
 
@@ -107,7 +109,7 @@ These are only tested:
   same paint and the same ticks in each period, and to say that the plan passes just when its list of
   problems is empty.
 - Where a moved window lands, the figures behind the chart and the journey, whether painting the
-  missing ticks finds a way, and the numbering of names.
+  missing ticks finds a way, which names count as the same, and that numbering them changes nothing else.
 - All that's drawn, worded and saved, and the gestures, Undo, when New and Open ask, and two tabs at
   once. Page tests read back the figures and the positions of the bars, and try each way to change a
   plan in a tab that has missed a save. They've only been run in Chromium and in Stet's simulated

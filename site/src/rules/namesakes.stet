@@ -1,53 +1,66 @@
-// Text in which two programs have one name. Such a file is refused, but earlier versions of the
-// page opened it and kept it, so a browser may still hold one.
+// Reads a plan from a file or from the browser. An older one may have names that now count as one.
+// Refusing it would lose someone's work, so each later namesake gets a number.
 import json { Json }
-import ./grid { max_programs }
-import ./plan { Name, Plan, Program, is_same_name }
+import ./grid { Grid, max_programs }
+import ./plan { Chain, Microseconds, Name, Plan, Program, is_same_name, max_chains, max_letters }
+import ./windows { SwitchCost }
 
-// As much of a name as leaves room for a number after it.
-const max_stem_bytes = 35
+pub type Bearer = program | chain
+pub data Renaming { bearer: Bearer, from: Name, to: Name }
+pub data Reading { plan: Plan, renamings: List<Renaming> }
 
-data Roster { programs: List<Program> }
-Roster is Json
-
-fn programs_in(text: Str) -> List<Program>? {
-  roster = try json.try_decode<Roster>(text)
-  if roster.programs.size <= max_programs { roster.programs } else { none }
+// A Plan's fields and defaults, without its claims. With `json.Unknown` for the fields that aren't
+// renamed, some text that a Plan reads would be refused.
+data Written {
+  title: Name,
+  tick_length: Microseconds = 500,
+  switch_cost: SwitchCost = 1,
+  grid: Grid,
+  programs: List<Program> = [],
+  chains: List<Chain> = [],
 }
 
-fn has_name(programs: [Program], name: Str) -> Bool {
-  programs.any(program => is_same_name(program.name, name))
-}
+Written is Json
 
-// The first name in a plan's text that an earlier program has too.
-pub fn repeated_name(text: Str) -> Name? {
-  programs = try programs_in(text)
-  for index, program in programs {
-    if has_name(programs[..index], program.name) { return program.name }
+pub fn read_numbering(text: Str) -> Reading? {
+  var written = try json.try_decode<Written>(text), renamings = List<Renaming>()
+  if written.programs.size > max_programs or written.chains.size > max_chains { return none }
+  for index, name in told_apart(written.programs.map(it => it.name), :program, edit renamings) {
+    written.programs[index].name = copy name
   }
 
-  none
-}
-
-// Reads the plan that the browser kept. Refusing it would lose someone's work, so a program that
-// has an earlier one's name gets a number.
-pub fn read_numbering(text: Str) -> Plan? {
-  if repeated_name(text) is none { return json.try_decode<Plan>(text) }
-  var programs = try programs_in(text), tree = try json.Tree.read_json(text)
-  for index in 0..programs.size {
-    if has_name(programs[..index], programs[index].name) {
-      programs[index].name = numbered(programs[index].name, programs)
-    }
+  for index, name in told_apart(written.chains.map(it => it.name), :chain, edit renamings) {
+    written.chains[index].name = copy name
   }
 
-  roster = try json.Tree.read_json(json.encode(Roster { programs }))
-  _ = tree.put("programs", try roster.get("programs"))
-  json.try_decode<Plan>(tree.json())
+  Reading { plan: try json.try_decode<Plan>(json.encode(written)), renamings }
 }
 
-fn numbered(name: Str, programs: [Program]) -> Name {
-  stem = name.first_bytes(max_stem_bytes)
+pub fn read_plan(text: Str) -> Plan? { read_numbering(text)?.plan }
+
+fn told_apart(
+  take names: List<Name>,
+  bearer: Bearer,
+  edit renamings: List<Renaming>,
+) -> List<Name> {
+  for index in 0..names.size {
+    if not has_name(names[..index], names[index]) { continue }
+    to = numbered(names[index], names)
+    renamings.push(Renaming { bearer, from: replace(edit names[index], to), to })
+  }
+
+  names
+}
+
+fn has_name(names: [Name], name: Str) -> Bool { names.any(it => is_same_name(it, name)) }
+
+// The name is cut only as far as its number needs.
+fn numbered(name: Str, taken: [Name]) -> Name {
   var number = 2
-  while has_name(programs, "{stem} ({number})") { number += 1 }
-  "{stem} ({number})"
+  loop {
+    suffix = " ({number})"
+    candidate = "{name.first_chars(max_letters - suffix.size)}{suffix}"
+    if not has_name(taken, candidate) { return candidate }
+    number += 1
+  }
 }

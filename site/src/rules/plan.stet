@@ -7,9 +7,10 @@ import ./windows { SwitchCost }
 
 pub const max_chains = 8
 pub const max_steps = 8
+pub const max_letters = 40
 
 pub type Name = Text
-  where not it.is_blank() and it.char_count() <= 40, "A name has 1 to 40 letters."
+  where not it.is_blank() and it.char_count() <= max_letters, "A name has 1 to 40 letters."
 
 pub type Microseconds = Int where 1 <= it <= 1_000_000, "A tick lasts 1 to 1000000 µs."
 pub type Limit = Int where 1 <= it <= 100_000, "A limit is 1 to 100000 ticks."
@@ -60,9 +61,14 @@ pub fn is_listed(programs: [Program], id: ProgramId) -> Bool {
   programs.any(program => program.id == id)
 }
 
-// Names count as one if they differ only in case, or in the spaces around them.
-pub fn is_same_name(one: Str, other: Str) -> Bool {
-  unicode.name_key(one) == unicode.name_key(other)
+// Names count as one if they differ only in case, in the spaces around them, in how many spaces are
+// between their words, or in zero-width spaces.
+pub fn is_same_name(one: Str, other: Str) -> Bool { as_read(one) == as_read(other) }
+
+fn as_read(name: Str) -> Text {
+  visible = name.replace("\u{200b}", "")
+  words = unicode.split_where(visible, letter => letter.is_space()).filter(it => not it.is_empty())
+  unicode.name_key(words.join(" "))
 }
 
 fn insist_on(programs: [Program], ids: [ProgramId]) {
@@ -141,14 +147,24 @@ pub fn Plan.remove_program(edit self, id: ProgramId) {
   @programs.retain(program => program.id != id)
 }
 
+// A chain has no id, so `except` is the present name of the one that's being changed.
+pub fn Plan.is_chain_name_taken(self, name: Str, except: Str? = none) -> Bool {
+  @chains.any(it => it.name != except and is_same_name(it.name, name))
+}
+
+// allow(slow-guard): There are at most 8 names to compare.
 pub fn Plan.add_chain(edit self, chain: Chain) {
   require @chains.size < max_chains
+  require not @is_chain_name_taken(chain.name)
 
   insist_on(@programs, chain.steps)
   @chains.push(chain)
 }
 
+// allow(slow-guard): There are at most 8 names to compare.
 pub fn Plan.put_chain(edit self, index: Int, chain: Chain) {
+  require not @is_chain_name_taken(chain.name, except: @chains[index].name)
+
   insist_on(@programs, chain.steps)
   @chains[index] = chain
 }

@@ -41,8 +41,8 @@ pub fn random_plan(seed: u32) -> Plan {
   }
 
   // A chain's programs are drawn from a few, so that a long one isn't nearly sure to fail.
-  for _ in 0..3 {
-    var few = List<Int>(), chain = Chain { name: "Chain", limit: 1 + rng.below(8 * repeat) }
+  for number in 0..3 {
+    var few = List<Int>(), chain = Chain { name: "C{number}", limit: 1 + rng.below(8 * repeat) }
     for _ in 0..4 { few.push(rng.below(program_count)) }
     for _ in 0..rng.below(max_steps + 1) { chain.steps.push(few[rng.below(4)]) }
     made.add_chain(chain)

@@ -27,7 +27,7 @@ test "a tick on two cores counts once, and the program fails even with its budge
 test "a chain passes at its limit, but not a tick over it, or with a program that fails" {
   var edited = examples.fly_by_wire()
   edited.put_chain(0, Chain { ..edited.chains[0], limit: 36 })
-  edited.put_chain(1, Chain { ..edited.chains[0], limit: 35 })
+  edited.put_chain(1, Chain { ..edited.chains[0], name: "Tighter", limit: 35 })
   expect Review.of(edited).chains.map(it => it.passes) == [true, false]
   edited.paint(1, Span { start: 0, length: 1 }, 0)
   expect Review.of(edited).chains.map(it => it.passes) == [false, false]
@@ -192,7 +192,7 @@ test "the largest plan gets the verdicts that playing it does" {
 
   for number in 0..8 {
     steps = List.filled_by(8, step => ProgramId((number + 5 * step) % 12))
-    largest.add_chain(Chain { name: "Chain", limit: 9000, steps })
+    largest.add_chain(Chain { name: "{number}", limit: 9000, steps })
   }
 
   expect expect_as_played(largest).chains

@@ -1,6 +1,6 @@
 // Which chain is open, and the changes that can be made to it.
 import widgets/toasts
-import ../rules/plan { Chain, max_chains }
+import ../rules/plan { Chain, Name, max_chains }
 import ./document
 
 var last_opened = 0
@@ -14,7 +14,7 @@ pub fn open(index: Int) { @last_opened = index }
 
 pub fn add() {
   var number = document.saved.chains.size + 1
-  while document.saved.chains.any(chain => chain.name == "Chain {number}") { number += 1 }
+  while document.saved.is_chain_name_taken("Chain {number}") { number += 1 }
   chain = Chain { name: "Chain {number}", limit: 2 * document.saved.grid.cycle }
   if not document.change(it => it.add_chain(chain)) { return }
   open(document.saved.chains.size - 1)
@@ -27,6 +27,14 @@ pub fn change(make_change: fn(edit Chain)) {
     make_change(edit chain)
     it.put_chain(@opened, chain)
   })
+}
+
+pub fn rename(name: Name) {
+  if document.saved.is_chain_name_taken(name, except: document.saved.chains[@opened].name) {
+    toasts.show("There's already a chain called {name}.")
+  } else {
+    change(it => it.name = copy name)
+  }
 }
 
 pub fn remove() {

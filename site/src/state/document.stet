@@ -9,7 +9,7 @@ import ../rules/plan { Plan }
 live store = storage.slot(
   "plan",
   examples.fly_by_wire(),
-  from_text: namesakes.read_numbering,
+  from_text: namesakes.read_plan,
   area: :unsent,
   on.outside_change: forget(),
 )

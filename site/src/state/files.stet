@@ -1,10 +1,11 @@
 // Whole plans that come to the page, and files that leave it.
 import browser
 import json
+import locale
 import widgets/toasts
 import ../rules/examples
 import ../rules/exporting { csv_of }
-import ../rules/namesakes
+import ../rules/namesakes { Renaming }
 import ../rules/plan { Name, Plan }
 import ./chaining
 import ./document
@@ -13,7 +14,7 @@ import ./document
 const max_file_size = 2_000_000
 
 // A plan that's to take the present one's place.
-pub data Arrival { plan: Plan, is_from_file: Bool = false }
+pub data Arrival { plan: Plan, is_from_file: Bool = false, renamings: List<Renaming> = [] }
 
 // The answer is about the plan that had this title and revision, and not about any later one.
 pub data Question { arrival: Arrival, title: Name, revision: Int }
@@ -36,13 +37,8 @@ pub action open_file(file: File) {
   queue if running
 
   text = if Files.size(file) <= max_file_size { await Files.read_text(file) } else { none }
-  if text is some(contents) and namesakes.repeated_name(contents) is some(name) {
-    toasts.show(
-      "{Files.name(file)} wasn't opened, since it has two programs called {name}.",
-      kind: :error,
-    )
-  } else if text is some(contents) and json.try_decode<Plan>(contents) is some(opened) {
-    offer(Arrival { plan: opened, is_from_file: true })
+  if text is some(contents) and namesakes.read_numbering(contents) is some(reading) {
+    offer(Arrival { plan: reading.plan, is_from_file: true, renamings: reading.renamings })
   } else {
     toasts.show("{Files.name(file)} isn't a plan that this page can read.", kind: :error)
   }
@@ -78,4 +74,8 @@ fn open(arrival: Arrival) {
   }
 
   if arrival.is_from_file { @last_filed = arrival.plan }
+  if not arrival.renamings.is_empty() {
+    changes = arrival.renamings.map(it => "the {it.bearer.name} “{it.from}” is now “{it.to}”")
+    toasts.show("Names have to differ, so {locale.list(changes)}.", kind: :warning, duration: 0s)
+  }
 }

@@ -11,11 +11,7 @@ pub view ChainEditor(chain: Chain) {
   <div class="fields">
     <label class="name">
       "Chain name"
-      <input
-        id="chain-name"
-        value={chain.name}
-        on.change={chaining.change(it => it.name = copy value)}
-      />
+      <input id="chain-name" value={chain.name} on.change={chaining.rename(value)}/>
     </label>
     <label class="limit">
       "Limit, in ticks"
