@@ -40,6 +40,22 @@ test "an entry that makes no sense changes nothing" {
   expect tab.is_visible("There's already a program called servos.")
 }
 
+test "a refused entry is told what's allowed" {
+  tab = open_tab("/")
+  for (field, text, advice) in [
+    ("Budget of Servos", "4.5", "“Budget” takes a whole number from 1 to 1000."),
+    ("Cores", "9", "“Cores” takes a whole number from 1 to 8."),
+    ("Ticks to switch", "51", "“Ticks to switch” takes a whole number from 0 to 50."),
+    ("Limit, in ticks", "0", "“Limit, in ticks” takes a whole number from 1 to 100000."),
+    ("Name of Servos", "", "A name has 1 to 40 letters."),
+  ] {
+    enter(tab, field, text)
+    expect notices(tab).last() == advice
+  }
+
+  expect tab.value("Budget of Servos") == "3" and tab.is_disabled("Undo")
+}
+
 test "a new program is ready to name and to paint" {
   tab = open_tab("/")
   tab.click("Add a program")
