@@ -1,0 +1,1 @@
+// What the fields take, and what they say of anything else.
