@@ -26,6 +26,10 @@ and a Cyrillic "а". In a plan from a file or from the browser, each later names
 "Servos (2)", and is cut short only if that would take it past 40 letters. For a file, a notice says
 what was renamed.
 
+A field that refuses an entry goes back to its value, and a notice says what it takes: a whole number
+between two limits, or 1 to 40 letters. Nothing is rounded. A number may have commas, as in 100,000,
+unless the comma is the decimal mark of the browser's language.
+
 **New** and **Open** ask before they replace a plan, and can save it first. They don't ask if it's one
 of the three that New offers, the one that this tab last saved or opened since the page was loaded, or
 the same as the new one. If another tab saves while the question is open, an answer neither replaces
@@ -88,6 +92,9 @@ the views in site/src/views. These are proved for every plan, given the answers 
   two programs, or two chains, have exactly the same name (plan.stet).
 - **Removing a program.** It goes, with its paint, exactly when it's in no chain, and nothing else
   changes (plan.stet). Every chain keeps its steps, its delay and its verdict (proofs/review.stet).
+- **Limits.** The least and the greatest that are given for each kind of number are just those that a
+  plan allows (entries.stet). That each field gives its own kind's, and how its text is read, are only
+  tested.
 - **Paint the missing ticks.** If it finds a way, that gives the whole budget, uses only idle ticks and
   makes no new clash (topping_up.stet).
 

@@ -1,1 +1,28 @@
-// What the fields take, and what they say of anything else.
+// Reads what's entered in a field, or says what the field takes. A field that's given a number or a
+// Name would refuse the text by itself, but only with "This isn't valid.", so they're given Text.
+import browser
+import widgets/toasts
+import ../rules/entries { Quantity, whole_number }
+import ../rules/plan { Name, max_letters }
+
+pub fn number(typed: Str, quantity: Quantity, accept: fn(Int)) {
+  has_decimal_comma = typed.has(',') and is_comma_decimal()
+  if whole_number(typed, has_decimal_comma) is some(entered) and quantity.allows(entered) {
+    accept(entered)
+  } else {
+    refuse("“{quantity.label}” takes a whole number from {quantity.least} to {quantity.greatest}.")
+  }
+}
+
+pub fn name(typed: Str, accept: fn(Name), noun: Str = "name") {
+  match Name.of(typed) {
+    some(entered) => accept(entered)
+    none => refuse("A {noun} has 1 to {max_letters} letters.")
+  }
+}
+
+fn is_comma_decimal() -> Bool {
+  browser.NumberFormat(browser.navigator.language).format(1.5).has(',')
+}
+
+fn refuse(advice: Str) { toasts.show(advice, kind: :warning, duration: 10s) }

@@ -6,19 +6,24 @@ import ../rules/grid { ProgramId }
 import ../rules/plan { Chain, max_steps }
 import ../state/chaining
 import ../state/document
+import ../state/entering
 
 pub view ChainEditor(chain: Chain) {
   <div class="fields">
     <label class="name">
       "Chain name"
-      <input id="chain-name" value={chain.name} on.change={chaining.rename(value)}/>
+      <input
+        id="chain-name"
+        value="{chain.name}"
+        on.change={entering.name(value, chaining.rename)}
+      />
     </label>
     <label class="limit">
       "Limit, in ticks"
       <input
         inputmode="numeric"
-        value={chain.limit}
-        on.change={chaining.change(it => it.limit = value)}
+        value="{chain.limit}"
+        on.change={entering.number(value, :limit, limit => chaining.change(it => it.limit = limit))}
       />
     </label>
     <button class="ghost end" on.click={chaining.remove()}>"Remove this chain"</button>

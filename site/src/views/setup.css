@@ -11,4 +11,3 @@
 }
 
 input { width: 100%; min-width: 0; padding-inline: 0.4rem }
-input:invalid { border-color: var(--fault); background: var(--fault-wash) }

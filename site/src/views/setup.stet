@@ -3,6 +3,7 @@ import icons { Icon }
 import ../rules/plan { Program }
 import ../state/document
 import ../state/editing
+import ../state/entering
 
 pub view Computer() {
   live grid = document.saved.grid
@@ -14,32 +15,44 @@ pub view Computer() {
         "Ticks in a cycle"
         <input
           inputmode="numeric"
-          value={@grid.cycle}
-          on.change={editing.resize(value, @grid.cores.size)}
+          value="{@grid.cycle}"
+          on.change={entering.number(
+            value,
+            :cycle,
+            cycle => editing.resize(cycle, @grid.cores.size),
+          )}
         />
       </label>
       <label>
         "Tick, in µs"
         <input
           inputmode="numeric"
-          value={document.saved.tick_length}
-          on.change={document.change(it => it.tick_length = value)}
+          value="{document.saved.tick_length}"
+          on.change={entering.number(
+            value,
+            :tick_length,
+            length => document.change(it => it.tick_length = length),
+          )}
         />
       </label>
       <label>
         "Cores"
         <input
           inputmode="numeric"
-          value={@grid.core_count()}
-          on.change={editing.resize(@grid.cycle, value)}
+          value="{@grid.core_count()}"
+          on.change={entering.number(value, :cores, count => editing.resize(@grid.cycle, count))}
         />
       </label>
       <label>
         "Ticks to switch"
         <input
           inputmode="numeric"
-          value={document.saved.switch_cost}
-          on.change={document.change(it => it.switch_cost = value)}
+          value="{document.saved.switch_cost}"
+          on.change={entering.number(
+            value,
+            :switch_cost,
+            cost => document.change(it => it.switch_cost = cost),
+          )}
         />
       </label>
     </div>
@@ -71,20 +84,20 @@ view ProgramFields(program: Program) {
     <input
       id="program-name-{program.id}"
       aria-label="Name of {program.name}"
-      value={program.name}
-      on.change={editing.rename_program(program, value)}
+      value="{program.name}"
+      on.change={entering.name(value, name => editing.rename_program(program, name))}
     />
     <input
       inputmode="numeric"
       aria-label="Period of {program.name}"
-      value={program.period}
-      on.change={document.change(it => it.put_program(Program { ..program, period: value }))}
+      value="{program.period}"
+      on.change={entering.number(value, :period, period => put(Program { ..program, period }))}
     />
     <input
       inputmode="numeric"
       aria-label="Budget of {program.name}"
-      value={program.budget}
-      on.change={document.change(it => it.put_program(Program { ..program, budget: value }))}
+      value="{program.budget}"
+      on.change={entering.number(value, :budget, budget => put(Program { ..program, budget }))}
     />
     <button
       class="ghost icon small"
@@ -95,3 +108,5 @@ view ProgramFields(program: Program) {
     </button>
   </div>
 }
+
+fn put(program: Program) { document.change(it => it.put_program(program)) }

@@ -2,6 +2,7 @@
 import icons { Icon }
 import ../state/commands
 import ../state/document
+import ../state/entering
 import ../state/shown
 import ./plan_buttons { PlanButtons }
 
@@ -10,8 +11,12 @@ pub view TopBar() {
     <h1><img src="/icon.svg" alt=""/><span>"Processor Timetable"</span></h1>
     <input
       aria-label="Title"
-      value={document.saved.title}
-      on.change={document.change(it => it.title = value)}
+      value="{document.saved.title}"
+      on.change={entering.name(
+        value,
+        title => document.change(it => it.title = copy title),
+        noun: "title",
+      )}
     />
     <Verdict/>
     <div class="buttons">
