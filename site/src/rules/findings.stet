@@ -55,6 +55,7 @@ pub fn findings_of(plan: Plan, review: Review) -> List<Finding> {
 
   spec of_programs = found
   for index, it in review.chains {
+    // The programs' findings stay, and each failing chain so far has been added.
     invariant every subject: Subject {
       is_reported(found, subject)
         == (is_reported(of_programs, subject)

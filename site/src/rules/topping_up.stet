@@ -41,6 +41,7 @@ pub fn topped_up(plan: Plan, program: Program) -> Plan? {
 
   // Each patch makes at least one more tick of the cycle a working one.
   for _ in 0..=plan.grid.cycle {
+    // No patch so far has moved any paint or made a clash.
     invariant only_fills(plan.grid, patched.grid, program.id)
 
     review = review_program(patched.grid, patched.switch_cost, program)

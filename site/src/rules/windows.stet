@@ -83,8 +83,6 @@ pub fn windows_of(grid: Grid, cost: SwitchCost) -> List<Window> {
   // No core is ever given to two windows at once.
   claim every later, window in result {
     every earlier in 0..later { not window.overlaps(result[earlier], grid.cycle) }
-  } by {
-    windows_are_apart(grid, cost, window, result[earlier])
   }
 
   var found = List<Window>()

@@ -73,8 +73,6 @@ proof fn line_ups_repeat(step: Supply, repeat: Int, moment: Int) {
   require every sooner in 1..repeat { not step.lines_up(sooner) }
   claim step.lines_up(moment) == is_multiple(moment, repeat)
 
-  shift = moment / repeat * repeat
-  prove shift == moment / repeat * (repeat / step.length) * step.length
   prove step.lines_up(moment) == step.lines_up(moment % repeat)
 }
 

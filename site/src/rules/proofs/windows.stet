@@ -146,8 +146,3 @@ proof fn window_settles(grid: Grid, cost: SwitchCost, window: Window, tick: Int)
   age = if start <= tick { tick - start } else { tick + cycle - start }
   prove (tick - (age + 1)).floor_mod(cycle) == (start - 1).floor_mod(cycle)
 }
-
-proof fn windows_are_apart(grid: Grid, cost: SwitchCost, one: Window, other: Window) {
-  require is_window(grid, cost, one) and is_window(grid, cost, other)
-  claim if one.overlaps(other, grid.cycle) { one.span.start == other.span.start }
-}
