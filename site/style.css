@@ -46,6 +46,9 @@ html, body { background: light-dark(#eceff5, #0b0f16) }
 /* A name may be one long word, which is cut short where it doesn't fit. */
 .clipped { min-width: 0; overflow: hidden; text-overflow: ellipsis; white-space: nowrap }
 
+/* A notice may list many such names, and its × has to stay in reach. */
+.toast > span { min-width: 0; max-height: 40vh; overflow-y: auto; overflow-wrap: anywhere }
+
 .clash { min-width: 3px; border-block: 4px solid #e0242f; background: #e0242f80 }
 
 .panel {

@@ -41,6 +41,20 @@ test "the widest names spill out of no panel, wherever they're shown" {
   }
 }
 
+test "the longest notice fits a phone, and can be dismissed" {
+  name = "W".repeat(40)
+  var text = json.encode(examples.fly_by_wire())
+  for program in examples.fly_by_wire().programs { text = text.replace(program.name, name) }
+  tab = open_tab("/")
+  tab.resize(360, 740)
+  tab.add_file("twins.json", "application/json", text)
+  tab.type(css("input[type=file]"), "twins.json")
+  notice = css(".toast[data-kind=warning]")
+  expect not tab.overflows_horizontally(notice) and tab.bounding_box(notice).height < 370.0
+  tab.click(css(".toast[data-kind=warning] button"))
+  expect not tab.is_visible(notice)
+}
+
 test "nothing panics under random use" {
   set_time_limit(120s)
   open_tab("/").run_random_steps(120)
