@@ -92,6 +92,7 @@ the views in site/src/views. These are proved for every plan, given the answers 
   two programs, or two chains, have exactly the same name (plan.stet).
 - **Removing a program.** It goes, with its paint, exactly when it's in no chain, and nothing else
   changes (plan.stet). Every chain keeps its steps, its delay and its verdict (proofs/review.stet).
+  Which chains a refusal names is only tested.
 - **Limits.** The least and the greatest that are given for each kind of number are just those that a
   plan allows (entries.stet). That each field gives its own kind's, and how its text is read, are only
   tested.
@@ -116,7 +117,8 @@ These are only tested:
   same paint and the same ticks in each period, and to say that the plan passes just when its list of
   problems is empty.
 - Where a moved window lands, the figures behind the chart and the journey, whether painting the
-  missing ticks finds a way, which names count as the same, and that numbering them changes nothing else.
+  missing ticks finds a way, which names count as the same, and that numbering them changes nothing
+  else.
 - All that's drawn, worded and saved, and the gestures, Undo, when New and Open ask, and two tabs at
   once. Page tests read back the figures and the positions of the bars, and try each way to change a
   plan in a tab that has missed a save. They've only been run in Chromium and in Stet's simulated

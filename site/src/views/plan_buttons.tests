@@ -115,6 +115,14 @@ test "New asks before it replaces a plan that's in no file, and can save it firs
   expect tab.value("Title") == "Cabinet" and tab.stored(:unsent, "plan") == cabinet
 }
 
+test "nothing is asked about any of the three plans that New offers" {
+  tab = open_tab("/")
+  for choice in ["Example: hidden faults", "Empty computer", "Example: fly-by-wire"] {
+    for target in ["New", choice] { tab.click(target) }
+    expect not is_asking(tab)
+  }
+}
+
 test "Open asks only once the plan differs from its file, and not for a file that's refused" {
   tab = open_tab("/")
   enter(tab, "Title", "Cabinet")
