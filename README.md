@@ -11,13 +11,30 @@ it's a sketching aid and not a certification tool.
 
 ## Using it
 
-1. Add programs, each with a period and a budget in ticks.
+1. Add programs, each with a period, a budget and an offset in ticks.
 2. Pick one, and drag along a core. **Erase** frees ticks, and **Move** slides a whole window, over
-   whatever is there. The arrows and Space paint too, and `?` lists the other keys.
+   whatever is there. The arrows and Space paint too, and `?` lists the other keys. To go by number,
+   use **Place windows**, or **Edit** in a row of the Windows table.
 3. Read the checks. For a short program, **Paint the missing ticks** looks for idle room. It's
    greedy, so it can miss a way that exists.
 4. Add a chain to see its longest delay, the start that produces it, and the data's journey.
 5. Export the windows as CSV. **Save** and **Open** carry a whole plan as a file.
+
+**Place windows** takes a program, a core, a start and a length. It begins with the program that's on
+the brush, and until you type a length it suggests the budget plus the switch, or the cycle if that's
+less. **In every period** also paints a copy each period on, all round the cycle, which is refused if
+the period doesn't divide the cycle or the length is over the period. The form makes all of its change,
+as one Undo, or none. It never takes a tick from another program, and names the lowest that's in the
+way. The program's own paint joins up, and two cores at once are allowed and flagged.
+
+**Edit** opens that form for a window. **Place** then frees it and paints the new one, and **Remove**
+only frees it, whatever the fields say. With **In every period**, both also free its repeats: the
+windows of the same program, core and length that start whole periods away. The box starts ticked only
+if the period divides the cycle, is shorter than it, and every period has a repeat. Placing or moving
+windows never changes an offset.
+
+A refusal keeps the form open with its entries. Once the plan has changed under an open form, as by
+another tab, Place and Remove change nothing and say so, and the form has to be opened again.
 
 No two programs may have one name, and nor may two chains, though a chain may have a program's. Case
 and outer spaces are ignored, a run of spaces counts as one, and a zero-width space (U+200B) as nothing.
@@ -46,8 +63,15 @@ These are the page's answers, and every figure depends on them.
 - **What does a switch cost?** Each window loses its first ticks, even after an idle gap. A window
   across the end of the cycle pays once, and a program with a core to itself never pays. The first
   cycle counts like any other, so there's no start-up.
-- **When do periods begin?** At tick 0. One that doesn't divide the cycle is allowed, and is followed
-  until the two line up again.
+- **When do periods begin?** At the program's offset, and every period before and after it, so one
+  across the end of the cycle counts whole. Problems count them from the one that begins at the offset.
+  One that doesn't divide the cycle is allowed, and is followed until it falls as it first did. Sliding
+  all the paint and all the offsets by the same number of ticks changes no verdict and no longest delay.
+- **What may an offset be?** From 0 to the period less 1. A period that isn't more than the offset is
+  refused, and so is a file with such a program. A plan from before there were offsets opens with 0.
+- **What are a window's repeats if the period doesn't divide the cycle?** Only Remove can ask, and it
+  goes by the starts in the table. With a period of 25 in a cycle of 60, a window from 30 has its
+  repeats at 5 and 55, and not at 20, which is two periods on but in the next cycle.
 - **When does data move?** In each period a program reads as its first working tick begins, and
   writes once it has had its budget. In a short period it writes nothing. Passing data between cores
   takes no time.
@@ -56,6 +80,7 @@ These are the page's answers, and every figure depends on them.
 - **Can a chain's program be removed?** Not until its steps have been. The page names those chains.
 - **What does the export say of faults?** `check` is the verdict on the window's own program.
   `plan_check` is the same on every row: `Passes` if the page lists no problem, and `Fails` otherwise.
+  After it come the program's `period` and `offset`, in ticks.
 
 A plan has at most 1,000 ticks, 8 cores, 12 programs, and 8 chains of 8 steps. Painting lags near all
 of those limits at once. A chain whose periods take over 20,000 ticks to line up with the cycle gets
