@@ -1,9 +1,9 @@
-import ./periods { Budget, PeriodLength, periods_of }
+import ./periods { Budget, Offset, PeriodLength, periods_of }
 
 // A "#" is a tick in which the program works.
-fn program(sketch: Str, period: PeriodLength, budget: Budget) -> Rhythm {
-  found = periods_of(sketch.bytes.map(letter => letter == '#'), period, budget)
-  Rhythm.of(found, period) else panic("it never gets its budget")
+fn program(sketch: Str, period: PeriodLength, budget: Budget, offset: Offset = 0) -> Rhythm {
+  found = periods_of(sketch.bytes.map(letter => letter == '#'), period, budget, offset)
+  Rhythm.of(found, period, offset) else panic("it never gets its budget")
 }
 
 test "the worst change comes just after the first program has read" {
@@ -39,4 +39,11 @@ test "the worst start can be in a later cycle" {
 
 test "a chain that takes too long to repeat gets no answer" {
   expect worst_of([program("#.", 997, 1), program(".#", 991, 1)]) is none
+}
+
+test "the period that leads up to the offset carries data like any other" {
+  expect journey([program("..##......", 10, 2, offset: 7)], 0) == [Run { reads: 2, writes: 4 }]
+
+  // This run read at tick 9 of the cycle before, so it has missed a change in tick 0.
+  expect journey([program(".##......#", 10, 3, offset: 7)], 0) == [Run { reads: 9, writes: 13 }]
 }

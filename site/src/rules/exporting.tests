@@ -61,7 +61,7 @@ test "the file grants each period what playing the plan does, and says who passe
     }
 
     for number, granted in played_grants(source, program) {
-      ticks = List.filled_by(program.period, offset => number * program.period + offset)
+      ticks = List.filled_by(program.period, at => program.offset + number * program.period + at)
       expect ticks.count(tick => works[tick % cycle]) == granted
     }
   }

@@ -25,14 +25,18 @@ pub data PeriodRow { number: Int, cycle_count: Int, boxes: List<PeriodBox> }
 pub fn period_row(review: ProgramReview) -> PeriodRow {
   (cycle, length) = (review.working.size, review.program.period)
   earlier_cycles = review.leanest().start / cycle
+  count = review.periods.size
   var boxes = List<PeriodBox>()
-  for period in review.periods {
-    start = period.start - earlier_cycles * cycle
+
+  // The period that leads up to the offset is the last one over again.
+  for number in -1..count {
+    period = review.periods[number.floor_mod(count)]
+    start = review.program.offset + number * length - earlier_cycles * cycle
     (from, to) = (max(start, 0), min(start + length, cycle))
     if from < to { boxes.push(PeriodBox { from, to, granted: period.granted }) }
   }
 
-  PeriodRow { number: earlier_cycles + 1, cycle_count: review.periods.size * length / cycle, boxes }
+  PeriodRow { number: earlier_cycles + 1, cycle_count: count * length / cycle, boxes }
 }
 
 // Round numbers for a ruler, of which there are at most `room`.

@@ -24,7 +24,12 @@ test "each tick of a program's lane shows its own period, and the leanest is in 
       box => List.filled_by(box.to - box.from, at => (box.from + at, box.granted))
     )
     first = (row.number - 1) * cycle
-    expect drawn == List.filled_by(cycle, tick => (tick, grants[(first + tick) / program.period]))
+    expect drawn == List.filled_by(cycle, tick => {
+      number = (first + tick - program.offset).floor_div(program.period)
+      (tick, grants[number.floor_mod(grants.size)])
+    })
+
+    expect row.boxes[1..].all(box => (first + box.from - program.offset) % program.period == 0)
     expect row.boxes.map(box => box.granted).min() == grants.min()
     expect row.cycle_count * cycle == grants.size * program.period
   }

@@ -1,11 +1,13 @@
-// A program's periods follow one another from tick 0, and it has to get its budget in each. If the
-// period doesn't divide the cycle, they fall differently in each cycle, so they're followed until
-// they line up with it again. A moment here counts ticks from the start of the first cycle.
+// A program's periods begin at its offset, and every period before and after, and it has to get its
+// budget in each. If the period doesn't divide the cycle, they fall differently in each cycle, so
+// they're followed until they fall as they first did. A moment here counts ticks from the start of
+// the first cycle. There's no start-up, so the cycles before that one are like any other.
 
 part proofs/periods
 
 pub type PeriodLength = Int where 1 <= it <= 1000, "A period has 1 to 1000 ticks."
 pub type Budget = Int where 1 <= it <= 1000, "A budget has 1 to 1000 ticks."
+pub type Offset = Int where 0 <= it < 1000, "An offset is 0 to 999 ticks."
 
 // Whether a program works in each tick of the cycle.
 pub type Working = List<Bool> where 1 <= it.size <= 1000
@@ -28,7 +30,12 @@ pub spec fn ticks_worked(working: Working, from: Int, to: Int) -> Int {
 pub spec fn is_multiple(number: Int, unit: Int) -> Bool { unit >= 1 and number % unit == 0 }
 
 // What a program asks for, and the ticks that it's given.
-pub spec data Supply { working: Working, length: PeriodLength, budget: Budget }
+pub spec data Supply { working: Working, length: PeriodLength, budget: Budget, offset: Offset }
+
+// Period 0 begins at the offset, and those before it have negative numbers.
+pub spec fn Supply.start_of(self, number: Int) -> Int { @offset + number * @length }
+
+pub spec fn Supply.number_at(self, moment: Int) -> Int { (moment - @offset).floor_div(@length) }
 
 // Whether the program reads and writes at these two moments of the period that begins at `start`.
 pub spec fn Supply.runs_from(self, start: Int, reads: Int, writes: Int) -> Bool {
@@ -41,48 +48,49 @@ pub spec fn Supply.runs_from(self, start: Int, reads: Int, writes: Int) -> Bool 
 
 // The same, in whichever period of whichever cycle.
 pub spec fn Supply.runs(self, reads: Int, writes: Int) -> Bool {
-  reads >= 0 and @runs_from(reads / @length * @length, reads, writes)
+  @runs_from(@start_of(@number_at(reads)), reads, writes)
 }
 
 pub spec fn Supply.granted_in(self, number: Int) -> Int {
-  ticks_worked(@working, number * @length, number * @length + @length)
+  ticks_worked(@working, @start_of(number), @start_of(number) + @length)
 }
 
 pub spec fn Supply.is_always_served(self) -> Bool {
-  every number: Int {
-    if number >= 0 { @granted_in(number) >= @budget }
-  }
+  every number: Int { @granted_in(number) >= @budget }
 }
 
 pub spec fn Supply.is_never_served(self) -> Bool {
-  every number: Int {
-    if number >= 0 { @granted_in(number) < @budget }
-  }
+  every number: Int { @granted_in(number) < @budget }
 }
 
-// Whether a period and a cycle both begin at this moment.
+// Whether the periods and the cycle are both, at this moment, just where they were at tick 0.
 pub spec fn Supply.lines_up(self, moment: Int) -> Bool {
   moment % @length == 0 and moment % @working.size == 0
 }
 
-// Whether these are the periods up to the first moment at which they repeat.
+// Whether these are the periods from the offset on, until they first repeat.
 pub spec fn Supply.has_periods(self, periods: [Period]) -> Bool {
   1 <= periods.size <= @working.size
     and (periods.size * @length) % @working.size == 0
     and every number in 1..periods.size { not is_multiple(number * @length, @working.size) }
     and every number, period in periods {
-      period.start == number * @length
+      period.start == @start_of(number)
         and period.granted == @granted_in(number)
         and (period.run is none) == (period.granted < @budget)
-        and if period.run is some(run) { @runs_from(number * @length, run.reads, run.writes) }
+        and if period.run is some(run) { @runs_from(period.start, run.reads, run.writes) }
     }
 }
 
-pub fn periods_of(working: Working, length: PeriodLength, budget: Budget) -> List<Period> {
-  claim Supply { working, length, budget }.has_periods(result)
+pub fn periods_of(
+  working: Working,
+  length: PeriodLength,
+  budget: Budget,
+  offset: Offset,
+) -> List<Period> {
+  claim Supply { working, length, budget, offset }.has_periods(result)
 
   count = repeats_to_align(length, working.size)
-  List.filled_by(count, number => measure(working, number * length, length, budget))
+  List.filled_by(count, number => measure(working, offset + number * length, length, budget))
 }
 
 // The fewest times that `length` has to be repeated to make a multiple of `other`.
@@ -103,7 +111,7 @@ fn measure(working: Working, start: Int, length: PeriodLength, budget: Budget) -
   claim result.start == start and result.granted == ticks_worked(working, start, start + length)
   claim (result.run is none) == (result.granted < budget)
   claim if result.run is some(run) {
-    Supply { working, length, budget }.runs_from(start, run.reads, run.writes)
+    Supply { working, length, budget, offset: 0 }.runs_from(start, run.reads, run.writes)
   }
 
   var granted = 0, reads = start, writes = start

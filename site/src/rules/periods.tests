@@ -1,6 +1,6 @@
 // A "#" is a tick in which the program works.
-fn periods(sketch: Str, length: PeriodLength, budget: Budget) -> List<Period> {
-  periods_of(sketch.bytes.map(letter => letter == '#'), length, budget)
+fn periods(sketch: Str, length: PeriodLength, budget: Budget, offset: Offset = 0) -> List<Period> {
+  periods_of(sketch.bytes.map(letter => letter == '#'), length, budget, offset)
 }
 
 test "spare time in one period doesn't make up for another" {
@@ -23,4 +23,15 @@ test "a period can be longer than the cycle" {
   expect periods("#...", 8, 2)
     == [Period { start: 0, granted: 2, run: Run { reads: 0, writes: 5 } }]
   expect periods("#...", 6, 2).map(period => period.granted) == [2, 1]
+}
+
+test "periods begin at the offset, and one across the end of the cycle counts whole" {
+  expect periods("#..##..#", 4, 2, offset: 3) == [
+    Period { start: 3, granted: 2, run: Run { reads: 3, writes: 5 } },
+    Period { start: 7, granted: 2, run: Run { reads: 7, writes: 9 } },
+  ]
+}
+
+test "an offset can be in a later cycle" {
+  expect periods("#...", 6, 2, offset: 5).map(it => (it.start, it.granted)) == [(5, 1), (11, 2)]
 }

@@ -2,7 +2,7 @@
 import json { Json }
 import unicode
 import ./grid { CoreCount, Cycle, Grid, ProgramId, Span, max_programs }
-import ./periods { Budget, PeriodLength }
+import ./periods { Budget, Offset, PeriodLength }
 import ./windows { SwitchCost }
 
 pub const max_chains = 8
@@ -16,7 +16,14 @@ pub type Microseconds = Int where 1 <= it <= 1_000_000, "A tick lasts 1 to 10000
 pub type Limit = Int where 1 <= it <= 100_000, "A limit is 1 to 100000 ticks."
 pub type Steps = List<ProgramId> where it.size <= max_steps
 
-pub data Program { key id: ProgramId, name: Name, period: PeriodLength, budget: Budget }
+pub data Program {
+  key id: ProgramId,
+  name: Name,
+  period: PeriodLength,
+  budget: Budget,
+  offset: Offset = 0,
+} where offset < period
+
 pub data Chain { name: Name, limit: Limit, steps: Steps = [] }
 
 pub type Plan {

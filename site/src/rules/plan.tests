@@ -71,3 +71,13 @@ test "two names are the same just when they're spellings of one" (one: Spelling,
 }
 
 expect is_same_name("E\u{200b}\u{301}cran", "écran")
+
+test "an offset is read only if it's within its period, and a missing one is 0" {
+  text = json.encode(examples.fly_by_wire())
+  expect json.try_decode<Plan>(text.replace(`,"offset":0`, "")) == examples.fly_by_wire()
+  (offset, expected): (Str, Int?) =
+    each(("19", some(19)), ("20", none), ("-1", none), ("1.5", none), ("null", none))
+  found =
+    json.try_decode<Plan>(text.replace(`"budget":3,"offset":0`, `"budget":3,"offset":` + offset))
+  expect found.map(it => Int(it.programs[2].offset)) == expected
+}

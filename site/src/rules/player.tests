@@ -17,12 +17,12 @@ fn played_work(source: Plan, program: Program) -> List<Bool> {
   works
 }
 
-// The working ticks in each period, until one ends as a cycle does.
+// The working ticks in each period from the offset, until one ends whole cycles after that.
 pub fn played_grants(source: Plan, program: Program) -> List<Int> {
   works = played_work(source, program)
   var grants = List<Int>(), granted = 0, now = 0
   loop {
-    if works[now % works.size] { granted += 1 }
+    if works[(program.offset + now) % works.size] { granted += 1 }
     now += 1
     if now % program.period != 0 { continue }
     grants.push(granted)
@@ -51,14 +51,16 @@ data Stage {
 // The delay from each of the first `count` starts. Every step has to get its budget at some time.
 pub fn played_delays(source: Plan, steps: [Program], count: Int) -> List<Int> {
   var stages = steps.map(program => Stage { program, works: played_work(source, program) })
-  var delays = List<Int>(), now = 0
+
+  // It starts early, since tick 0 may be in the middle of a period.
+  var delays = List<Int>(), now = -(steps.map(program => Int(program.period)).max() else 0)
   while delays.size < count {
     // The last step goes first, so that none reads what's only written as this tick ends.
     for step in reverse 0..stages.size {
       input = if step == 0 { now - 1 } else { stages[step - 1].written }
       edit stage = stages[step]
-      if now % stage.program.period == 0 { stage.progress = 0 }
-      if not stage.works[now % source.grid.cycle] { continue }
+      if (now - stage.program.offset) % stage.program.period == 0 { stage.progress = 0 }
+      if not stage.works[now.floor_mod(source.grid.cycle)] { continue }
       if stage.progress == 0 { stage.held = input }
       stage.progress += 1
       if stage.progress == stage.program.budget { stage.written = stage.held }

@@ -48,5 +48,12 @@ pub fn random_plan(seed: u32) -> Plan {
     made.add_chain(chain)
   }
 
+  // A third of the plans have no offsets.
+  if rng.below(3) > 0 {
+    for program in copy made.programs {
+      made.put_program(Program { ..program, offset: rng.below(program.period) })
+    }
+  }
+
   made
 }

@@ -71,7 +71,7 @@ spec fn are_reviews_of(programs: [ProgramReview], plan: Plan) -> Bool {
 // The ticks that the paint gives a program, after switching.
 pub spec fn supply_of(grid: Grid, cost: SwitchCost, program: Program) -> Supply {
   working = range_list(0, grid.cycle).map(tick => works_at(grid, cost, program.id, tick))
-  Supply { working, length: program.period, budget: program.budget }
+  Supply { working, length: program.period, budget: program.budget, offset: program.offset }
 }
 
 // A program passes just if it gets its budget in every period, and is never on two cores at once.
@@ -98,9 +98,9 @@ pub fn review_program(grid: Grid, cost: SwitchCost, program: Program) -> Program
 
   working = working_ticks(grid, cost, program.id)
   spec supply = supply_of(grid, cost, program)
-  periods = periods_of(working, program.period, program.budget)
+  periods = periods_of(working, program.period, program.budget, program.offset)
   proof listed_periods_decide(supply, periods)
-  found = Rhythm.of(periods, program.period)
+  found = Rhythm.of(periods, program.period, program.offset)
   prove if found is some(it) { it.follows(supply) } by {
     if found is some(it) { periods_give_rhythm(supply, periods, it) }
   }

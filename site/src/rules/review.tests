@@ -34,7 +34,7 @@ test "a chain passes at its limit, but not a tick over it, or with a program tha
 }
 
 type Brief = Int where 1 <= it <= 6
-data Needs { period: Brief, extra_budget: Few }
+data Needs { period: Brief, extra_budget: Few, offset: Brief }
 
 // Plays the computer a tick at a time, sharing no code with the rules. It returns when the program
 // first writes what was ready at `ready`, or none if it never does.
@@ -43,7 +43,7 @@ fn play(source: Plan, program: Program, ready: Int) -> Int? {
   var held_for = List.filled(source.grid.cores.size, 0), progress = 0, has_data = false
 
   // It starts early, since the first cycle follows another.
-  for now in -3..ready + 2 * cycle * program.period {
+  for now in -9..ready + 2 * cycle * program.period {
     for core, owners in source.grid.cores {
       held_for[core] = if owners[now.floor_mod(cycle)] == program.id {
         held_for[core] + 1
@@ -52,8 +52,8 @@ fn play(source: Plan, program: Program, ready: Int) -> Int? {
       }
     }
 
-    if now % program.period == 0 { progress = 0 }
-    if now < 0 or held_for.all(ticks => ticks <= source.switch_cost) { continue }
+    if (now - program.offset) % program.period == 0 { progress = 0 }
+    if held_for.all(ticks => ticks <= source.switch_cost) { continue }
     if progress == 0 { has_data = now >= ready }
     progress += 1
     if has_data and progress == program.budget { return now + 1 }
@@ -82,6 +82,7 @@ test "the longest delay is the one that playing every start finds" (
       name: "{id}",
       period: need.period,
       budget: need.extra_budget + 1,
+      offset: need.offset % need.period,
     })
   }
 
@@ -182,11 +183,13 @@ test "a chain is followed for 20,000 ticks, and not for one more" {
 
 test "the largest plan gets the verdicts that playing it does" {
   set_time_limit(120s)
+  offset_step = each(0, 22)
   var largest = Plan("Largest", 1000, 8)
   largest.switch_cost = 50
   periods = [1000, 625, 800, 500, 400, 250]
   for id in 0..12 {
-    largest.put_program(Program { id, name: "{id}", period: periods[id % 6], budget: 20 + 5 * id })
+    (period, offset) = (periods[id % 6], offset_step * id)
+    largest.put_program(Program { id, name: "{id}", period, budget: 20 + 5 * id, offset })
     largest.paint(id % 8, Span { start: 83 * id, length: 300 }, id)
   }
 
@@ -211,4 +214,39 @@ test "removing a program changes no chain's steps, delay or verdict" (seed: u32)
   expect outcomes(edited) == before
   expect edited.programs
     == programs.filter(it => before.any(((chain, _, _)) => chain.steps.has(it.id)))
+}
+
+// All the paint and all the offsets come `ticks` later.
+fn slid(source: Plan, ticks: Int) -> Plan {
+  var moved = copy source
+  for core, owners in source.grid.cores {
+    for tick, owner in owners {
+      moved.paint(core, Span { start: (tick + ticks).floor_mod(owners.size), length: 1 }, owner)
+    }
+  }
+
+  for it in source.programs {
+    moved.put_program(Program { ..it, offset: (it.offset + ticks).floor_mod(it.period) })
+  }
+
+  moved
+}
+
+fn verdicts(source: Plan) -> (List<Bool>, List<(Bool, Delay)>) {
+  review = Review.of(source)
+  chains = review.chains.map(it => match it.delay {
+    :found(worst) => (it.passes, Delay.found(Worst { ..worst, start: 0 }))
+    other => (it.passes, other)
+  })
+
+  (review.programs.map(it => it.passes), chains)
+}
+
+test "sliding the paint and the offsets changes no verdict and no longest delay" (
+  seed: u32,
+  ticks: i16,
+) {
+  set_time_limit(120s)
+  source = random_plan(seed)
+  expect verdicts(slid(source, ticks)) == verdicts(source)
 }

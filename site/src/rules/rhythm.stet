@@ -1,6 +1,6 @@
 // When a program reads and writes, for all time: a list of runs that repeats.
 import ./periods {
-  Period, PeriodLength, Run, Supply, no_sooner_line_up, run_is_listed, runs_repeat,
+  Offset, Period, PeriodLength, Run, Supply, no_sooner_line_up, run_is_listed, runs_repeat,
 }
 
 part proofs/rhythm
@@ -8,19 +8,25 @@ part proofs/rhythm
 // A period of 1000 ticks, repeated once for each tick of the longest cycle.
 pub const max_repeat = 1_000_000
 
-pub type Rhythm { pub readonly repeat: Int, pub readonly runs: List<Run> }
+// The runs are those of the `repeat` ticks from the offset, since no run crosses a period's start.
+pub type Rhythm {
+  pub readonly offset: Offset,
+  pub readonly repeat: Int,
+  pub readonly runs: List<Run>,
+}
   claim @runs.size >= 1 and 1 <= @repeat <= max_repeat
-  claim every run in @runs { 0 <= run.reads < run.writes <= @repeat }
+  claim every run in @runs { @offset <= run.reads < run.writes <= @offset + @repeat }
   claim every later in 0..@runs.size {
     every earlier in 0..later { @runs[earlier].writes <= @runs[later].reads }
   }
 
-// Whether these are just the program's runs, up to the first moment at which they repeat.
+// Whether these are just the program's runs, from its offset until they first repeat.
 pub spec fn Rhythm.follows(self, supply: Supply) -> Bool {
-  supply.lines_up(@repeat)
+  @offset == supply.offset
+    and supply.lines_up(@repeat)
     and every moment in 1..@repeat { not supply.lines_up(moment) }
     and every run in @runs { supply.runs(run.reads, run.writes) }
-    and every reads in 0..@repeat {
+    and every reads in @offset..@offset + @repeat {
       every writes in reads..=reads + supply.length {
         if supply.runs(reads, writes) {
           any run in @runs { run.reads == reads and run.writes == writes }
@@ -37,17 +43,19 @@ pub spec fn passes_on(supply: Supply, ready: Int, written: Int) -> Bool {
 }
 
 // Returns none if the program never completes a run.
-pub fn Rhythm.of(periods: [Period], length: PeriodLength) -> Rhythm? {
+pub fn Rhythm.of(periods: [Period], length: PeriodLength, offset: Offset) -> Rhythm? {
   proved require periods.size <= 1000
   proved require every number, period in periods {
     if period.run is some(run) {
-      number * length <= run.reads < run.writes <= number * length + length
+      offset + number * length <= run.reads < run.writes <= offset + number * length + length
     }
   }
 
   claim (result is none) == every period in periods { period.run is none }
   claim if result is some(made) {
-    made.repeat == periods.size * length and made.runs == periods.filter_map(period => period.run)
+    made.offset == offset
+      and made.repeat == periods.size * length
+      and made.runs == periods.filter_map(period => period.run)
   }
 
   var runs = List<Run>()
@@ -58,8 +66,11 @@ pub fn Rhythm.of(periods: [Period], length: PeriodLength) -> Rhythm? {
   }
 
   if runs.is_empty() { return none }
-  Rhythm { repeat: periods.size * length, runs }
+  Rhythm { offset, repeat: periods.size * length, runs }
 }
+
+// The moment among the listed runs that's a whole number of repeats from this one.
+fn Rhythm.phase_of(self, moment: Int) -> Int { @offset + (moment - @offset).floor_mod(@repeat) }
 
 // When data that's ready at some moment has been passed on. It's taken by the first run that reads
 // at or after that moment, which may be in the next repeat.
@@ -67,7 +78,7 @@ pub spec fn Rhythm.passed_on(self, ready: Int) -> Int {
   require ready >= 0
   claim ready < result <= ready + 2 * @repeat
 
-  phase = ready % @repeat
+  phase = @phase_of(ready)
   match @runs.find_where(run => run.reads >= phase) {
     some(index) => ready - phase + @runs[index].writes
     none => ready - phase + @repeat + @runs[0].writes
@@ -77,7 +88,8 @@ pub spec fn Rhythm.passed_on(self, ready: Int) -> Int {
 // Whether this is one of the runs, in whichever repeat.
 pub spec fn Rhythm.has_run(self, run: Run) -> Bool {
   any listed in @runs {
-    run.reads % @repeat == listed.reads and run.writes - run.reads == listed.writes - listed.reads
+    (run.reads - listed.reads) % @repeat == 0
+      and run.writes - run.reads == listed.writes - listed.reads
   }
 }
 
@@ -88,7 +100,7 @@ pub fn Rhythm.next_run(self, ready: Int) -> Run {
   // Data is never read before it's there, and never waits for a whole repeat.
   claim ready <= result.reads < result.writes and result.reads < ready + @repeat
 
-  phase = ready % @repeat
+  phase = @phase_of(ready)
   missed = @runs.partition_point(run => run.reads < phase)
   is_too_late = missed == @runs.size
   run = @runs[if is_too_late { 0 } else { missed }]

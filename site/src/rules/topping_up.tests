@@ -1,18 +1,18 @@
 import ./sketches { Doodle, Few, Short, grid_of, sketch_of }
 import ./windows { windows_of }
 
-fn plan_of(drawn: Grid, period: Int, budget: Int) -> Plan {
+fn plan_of(drawn: Grid, period: Int, budget: Int, offset: Int = 0) -> Plan {
   var made = Plan("Test", drawn.cycle, drawn.core_count())
   for id in 0..3 {
-    made.put_program(Program { id, name: "{id}", period, budget })
+    made.put_program(Program { id, name: "{id}", period, budget, offset })
   }
 
   for window in windows_of(drawn, 0) { made.paint(window.core, window.span, window.program) }
   made
 }
 
-fn topped(cores: [Str], period: Int, budget: Int) -> Text? {
-  before = plan_of(grid_of(cores), period, budget)
+fn topped(cores: [Str], period: Int, budget: Int, offset: Int = 0) -> Text? {
+  before = plan_of(grid_of(cores), period, budget, offset)
   topped_up(before, before.programs[0]).map(after => sketch_of(after.grid).join(" "))
 }
 
@@ -21,14 +21,16 @@ expect topped(["...aa..."], 8, 2) == "...aaa.."
 expect topped(["b..b..bb"], 8, 2) == "baabaabb"
 expect topped(["b......."], 16, 4) == "baaa...."
 expect topped(["baabbbbb", "b..bbbbb"], 8, 2) is none
+expect topped(["........"], 4, 2, offset: 3) == "a.aaa.aa"
 
 test "it gives the budget, paints only idle ticks, and makes no clash" (
   doodle: Doodle,
   period: Short,
+  offset: Short,
   extra: Few,
   cost: Few,
 ) {
-  var before = plan_of(doodle.grid(), period, extra + 1)
+  var before = plan_of(doodle.grid(), period, extra + 1, offset % period)
   before.switch_cost = cost
   program = before.programs[0]
   after = topped_up(before, program) else return
@@ -47,10 +49,11 @@ test "an empty computer has room for any budget that fits its period" (
   cycle: Short,
   period: Short,
   budget: Short,
+  offset: Short,
   cost: Few,
   more_cores: Few,
 ) {
-  var empty = plan_of(Grid(cycle, 1 + more_cores), period, budget)
+  var empty = plan_of(Grid(cycle, 1 + more_cores), period, budget, offset % period)
   empty.switch_cost = cost
   expect (topped_up(empty, empty.programs[0]) is none) == (budget > period)
 }
