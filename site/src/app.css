@@ -5,7 +5,7 @@ main, aside { display: grid; grid-template-columns: minmax(0, 1fr); align-items:
 main { max-width: 110rem; margin-inline: auto; padding: 1rem }
 
 @media (width >= 62rem) {
-  main { grid-template-columns: 19.5rem minmax(0, 1fr); grid-template-rows: auto auto 1fr }
+  main { grid-template-columns: 23rem minmax(0, 1fr); grid-template-rows: auto auto 1fr }
   aside { grid-area: 1 / 1 / -1 }
 }
 

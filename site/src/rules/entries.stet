@@ -1,18 +1,35 @@
 // What the number fields take, and how their text is read.
 import unicode
 import ./grid { CoreCount, Cycle, max_cores, max_cycle }
-import ./periods { Budget, PeriodLength }
+import ./periods { Budget, Offset, PeriodLength }
 import ./plan { Limit, Microseconds }
 import ./windows { SwitchCost }
 
-pub table Quantity | label: Str         | least: Int | greatest: Int {
-  cycle            | "Ticks in a cycle" | 1          | max_cycle
-  tick_length      | "Tick, in µs"      | 1          | 1_000_000
-  cores            | "Cores"            | 1          | max_cores
-  switch_cost      | "Ticks to switch"  | 0          | 50
-  period           | "Period"           | 1          | 1000
-  budget           | "Budget"           | 1          | 1000
-  limit            | "Limit, in ticks"  | 1          | 100_000
+pub type Quantity =
+  | cycle
+  | tick_length
+  | cores
+  | switch_cost
+  | period
+  | budget
+  | offset(period: PeriodLength)
+  | limit
+
+// What a quantity's field is called, and the least and the greatest that it takes.
+table terms(quantity: Quantity) -> (Str, Int, Int) {
+  :cycle          => ("Ticks in a cycle", 1, max_cycle)
+  :tick_length    => ("Tick, in µs", 1, 1_000_000)
+  :cores          => ("Cores", 1, max_cores)
+  :switch_cost    => ("Ticks to switch", 0, 50)
+  :period         => ("Period", 1, 1000)
+  :budget         => ("Budget", 1, 1000)
+  :offset(period) => ("Offset", 0, period - 1)
+  :limit          => ("Limit, in ticks", 1, 100_000)
+}
+
+pub fn Quantity.advice(self) -> Text {
+  (label, least, greatest) = terms(self)
+  "“{label}” takes a whole number from {least} to {greatest}."
 }
 
 pub fn Quantity.allows(self, number: Int) -> Bool {
@@ -24,10 +41,12 @@ pub fn Quantity.allows(self, number: Int) -> Bool {
     :switch_cost => SwitchCost.of(number) is not none
     :period => PeriodLength.of(number) is not none
     :budget => Budget.of(number) is not none
+    :offset(period) => Offset.of(number) is not none and number < period
     :limit => Limit.of(number) is not none
   }
 
-  @least <= number <= @greatest
+  (_, least, greatest) = terms(self)
+  least <= number <= greatest
 }
 
 // Its digits may be those of any script. Someone who writes one and a half as 1,5 may not mean

@@ -25,6 +25,7 @@ type Control =
   | name
   | period
   | budget
+  | offset
   | remove_program
   | add_chain
   | chain_name
@@ -51,6 +52,7 @@ fn use(tab: BrowserTab, control: Control) {
     :name => enter(tab, "Name of Health", "Mine")
     :period => enter(tab, "Period of Health", "30")
     :budget => enter(tab, "Budget of Health", "9")
+    :offset => enter(tab, "Offset of Health", "7")
     :remove_program => tab.click("Remove Health")
     :add_chain => tab.click("Add a chain")
     :chain_name => enter(tab, "Chain name", "Mine")

@@ -2,6 +2,7 @@
 import locale
 import widgets/toasts
 import ../rules/grid { CoreCount, Cycle }
+import ../rules/periods { PeriodLength }
 import ../rules/plan { Name, Program }
 import ../rules/topping_up { topped_up }
 import ./document
@@ -32,6 +33,18 @@ pub fn rename_program(program: Program, name: Name) {
     toasts.show("There's already a program called {name}.")
   } else {
     document.change(it => it.put_program(Program { ..program, name }))
+  }
+}
+
+pub fn set_period(program: Program, period: PeriodLength) {
+  if program.offset < period {
+    document.change(it => it.put_program(Program { ..program, period }))
+  } else {
+    toasts.show(
+      "The period of {program.name} has to be more than its offset, which is {program.offset}. Lower the offset first.",
+      kind: :warning,
+      duration: 10s,
+    )
   }
 }
 

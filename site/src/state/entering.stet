@@ -10,7 +10,7 @@ pub fn number(typed: Str, quantity: Quantity, accept: fn(Int)) {
   if whole_number(typed, has_decimal_comma) is some(entered) and quantity.allows(entered) {
     accept(entered)
   } else {
-    refuse("“{quantity.label}” takes a whole number from {quantity.least} to {quantity.greatest}.")
+    refuse(quantity.advice())
   }
 }
 

@@ -10,6 +10,7 @@ table NumberField | label: Str         | least: Int | greatest: Int {
   switch_cost     | "Ticks to switch"  | 0          | 50
   period          | "Period of Health" | 1          | 1000
   budget          | "Budget of Health" | 1          | 1000
+  offset          | "Offset of Health" | 0          | 59
   limit           | "Limit, in ticks"  | 1          | 100_000
 }
 
@@ -18,8 +19,8 @@ const name_fields: List<Text> = ["Title", "Name of Health", "Chain name"]
 test "the tests here try every field that can be typed in" {
   tab = open_tab("/")
 
-  // Five more programs have the three fields that Health has.
-  expect tab.count(css("input:not([type])")) == NumberField.all.size + name_fields.size + 5 * 3
+  // Five more programs have the four fields that Health has.
+  expect tab.count(css("input:not([type])")) == NumberField.all.size + name_fields.size + 5 * 4
 }
 
 // Each is entered once by Enter, and once by leaving the field.

@@ -53,3 +53,6 @@ pub fn notices(tab: BrowserTab) -> List<Text> { tab.texts(css(".toast > span")).
 pub fn delays(tab: BrowserTab) -> List<Text> { tab.texts(css(".tab-label .badge")) }
 
 pub fn problems(tab: BrowserTab) -> List<Text> { tab.texts(css("#problems .fault p")) }
+
+// What the open chain's journey says, which is of its worst start until another is tried.
+pub fn tried(tab: BrowserTab) -> Text { tab.texts(css("#tried")).join("") }

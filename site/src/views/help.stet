@@ -30,8 +30,9 @@ view Assumptions() {
   </p>
   <p>
     <strong>"Budgets. "</strong>
-    "Periods follow one another from tick 0, and each has to grant the whole budget. If they "
-    "don't divide the cycle, they're followed until they line up with it again."
+    "A program's periods begin at its offset, and every period before and after. Each has to grant "
+    "the whole budget, and one across the end of the cycle counts whole. If they don't divide the "
+    "cycle, they're followed until they fall as they first did."
   </p>
   <p>
     <strong>"Two cores. "</strong>

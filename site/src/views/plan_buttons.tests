@@ -231,3 +231,31 @@ test "no answer replaces what another tab saved while the question was open" {
   expect notices(tab)
     == ["Another tab had changed this plan, so your change wasn't made. Here's the latest."]
 }
+
+test "an offset is kept by a reload and in a file, which is refused if it's out of range" {
+  tab = open_tab("/")
+  enter(tab, "Offset of Servos", "13")
+  tab.reload()
+  expect tab.value("Offset of Servos") == "13"
+  tab.click("Save")
+  text = tab.downloads()[0].text()
+  other = open_tab("/", browser: "laptop")
+  open(other, "late.json", text.replace(`"offset":13`, `"offset":20`))
+  expect notices(other) == ["late.json isn't a plan that this page can read."]
+  expect other.value("Offset of Servos") == "0"
+  open(other, "plan.json", text)
+  expect other.value("Offset of Servos") == "13"
+}
+
+test "a plan from before there were offsets opens with 0, and has the answers that it had" {
+  is_file = each(true, false)
+  older = json.encode(examples.fly_by_wire()).replace(`,"offset":0`, "")
+  expect not older.contains("offset")
+  tab = open_tab("/")
+  start_afresh(tab)
+  if is_file { open(tab, "older.json", older) } else { tab.store(:unsent, "plan", older) }
+  tab.reload()
+  expect examples.fly_by_wire().programs.all(it => tab.value("Offset of {it.name}") == "0")
+  expect problems(tab).size == 2 and delays(tab) == ["36 / 40", "84 / 80"]
+  expect not tab.is_visible(css(".alert.warning"))
+}

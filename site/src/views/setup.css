@@ -5,7 +5,7 @@
 
 .program {
   display: grid;
-  grid-template-columns: 0.9rem minmax(0, 1fr) 3.1rem 3.1rem 1.5rem;
+  grid-template-columns: 0.9rem minmax(0, 1fr) repeat(3, 3.1rem) 1.5rem;
   align-items: center;
   gap: 0.3rem;
 }

@@ -67,7 +67,11 @@ pub view Programs() {
     } else {
       <div class="programs">
         <div class="program hint" aria-hidden="true">
-          <span></span><span>"Name"</span><span>"Period"</span><span>"Budget"</span>
+          <span></span>
+          <span>"Name"</span>
+          <span>"Period"</span>
+          <span>"Budget"</span>
+          <span>"Offset"</span>
         </div>
         for program in document.saved.programs { <ProgramFields program={program}/> }
       </div>
@@ -91,13 +95,22 @@ view ProgramFields(program: Program) {
       inputmode="numeric"
       aria-label="Period of {program.name}"
       value="{program.period}"
-      on.change={entering.number(value, :period, period => put(Program { ..program, period }))}
+      on.change={entering.number(value, :period, period => editing.set_period(program, period))}
     />
     <input
       inputmode="numeric"
       aria-label="Budget of {program.name}"
       value="{program.budget}"
       on.change={entering.number(value, :budget, budget => put(Program { ..program, budget }))}
+    />
+    <input
+      inputmode="numeric"
+      aria-label="Offset of {program.name}"
+      value="{program.offset}"
+      on.change={entering.number(value, :offset(program.period), offset => put(Program {
+        ..program,
+        offset,
+      }))}
     />
     <button
       class="ghost icon small"

@@ -1,5 +1,5 @@
 import test_tabs { css, open_tab }
-import ./driving { delays, drag, enter, extents, idle, notices, periods, problems }
+import ./driving { delays, drag, enter, extents, idle, notices, periods, problems, tried }
 
 with test_tabs
 
@@ -125,4 +125,43 @@ test "two tabs can't give two programs one name" {
   tab.press("enter")
   expect tab.is_visible("There's already a program called Radio.")
   expect other.value("Name of Health") == "Health" and tab.value("Name of radio") == "radio"
+}
+
+test "an offset moves the periods, and one across the end is drawn at both ends" {
+  tab = open_tab("/")
+  enter(tab, "Offset of Displays", "20")
+  expect periods(tab, 4) == "Displays 6 / 8 8 / 8 6 / 8"
+  expect extents(tab, ".periods[data-program='4'] .track", ".period")
+    == [(0, 20), (20, 50), (50, 60)]
+  expect extents(tab, ".periods[data-program='4'] .track", ".short") == [(0, 20), (50, 60)]
+  expect problems(tab)[0] == "Displays is 2 ticks short in the period from tick 50."
+  tab.click("Show this chain")
+  expect tried(tab) == "A change in tick 1 reaches the output after 109 ticks."
+  expect tab.texts(css(".hop"))[2] == "Displays wait 34, run 30"
+  tab.click("Paint the missing ticks")
+  expect periods(tab, 4) == "Displays 8 / 8 8 / 8 8 / 8"
+  expect not problems(tab).any(problem => problem.starts_with("Displays"))
+}
+
+test "a period that drifts does so from its offset" {
+  tab = open_tab("/")
+  enter(tab, "Period of Servos", "25")
+  expect tried(tab) == "A change in tick 1 of cycle 2 reaches the output after 56 ticks."
+  enter(tab, "Offset of Servos", "14")
+  expect tried(tab) == "A change in tick 1 reaches the output after 56 ticks."
+  expect not problems(tab).any(problem => problem.starts_with("Servos"))
+}
+
+test "an offset has to be less than its period, whichever of them is changed" {
+  tab = open_tab("/")
+  enter(tab, "Offset of Servos", "20")
+  expect notices(tab) == ["“Offset” takes a whole number from 0 to 19."]
+  enter(tab, "Offset of Servos", "13")
+  expect delays(tab) == ["36 / 40", "84 / 80"]
+  enter(tab, "Period of Servos", "13")
+  expect notices(tab).last()
+    == "The period of Servos has to be more than its offset, which is 13. Lower the offset first."
+  expect tab.value("Period of Servos") == "20" and tab.value("Offset of Servos") == "13"
+  enter(tab, "Period of Servos", "14")
+  expect tab.value("Period of Servos") == "14" and tab.value("Offset of Servos") == "13"
 }

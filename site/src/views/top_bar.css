@@ -32,7 +32,7 @@ input { flex: 1 1 6rem; width: 0; max-width: 22rem; border-color: #ffffff24; bac
 
 @media screen and (width >= 62rem) {
   .top-bar { position: sticky; top: 0; z-index: 5 }
-  h1 { width: 19.5rem }
+  h1 { width: 23rem }
 }
 
 @media (width < 40rem) {
