@@ -112,17 +112,18 @@ table check_text(passes: Bool, clashes: Bool) -> Str {
   false | false => "Short of budget"
 }
 
-// Times are in ticks. Each row has the cycle, the tick's length and the whole plan's verdict, so
-// that the file stands alone.
+// Times are in ticks. Each row has the cycle, the tick's length, the whole plan's verdict and its
+// program's periods, so that the file stands alone.
 pub fn csv_of(plan: Plan) -> Text {
   review = Review.of(plan)
   plan_check = if findings_of(plan, review).is_empty() { "Passes" } else { "Fails" }
   var out = csv.Writer.for_people(',', [:general, :words])
   out.write_row([
     "core", "program", "start", "length", "switching", "working", "wraps", "start_ms", "length_ms",
-    "cycle", "tick_us", "check", "plan_check",
+    "cycle", "tick_us", "check", "plan_check", "period", "offset",
   ])
   for row in rows_of(plan, review) {
+    program = plan.program(row.program_id)
     out.write_row([
       "{row.core}",
       row.program,
@@ -137,6 +138,8 @@ pub fn csv_of(plan: Plan) -> Text {
       "{plan.tick_length}",
       row.check,
       plan_check,
+      "{program.period}",
+      "{program.offset}",
     ])
   }
 

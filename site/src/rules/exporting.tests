@@ -19,6 +19,8 @@ data Line {
   tick_us: Int,
   check: Text,
   plan_check: Text,
+  period: Int,
+  offset: Int,
 }
 
 Line is csv.Csv
@@ -57,6 +59,7 @@ test "the file grants each period what playing the plan does, and says who passe
     var works = List.filled(cycle, false)
     for line in lines.filter(it => it.program == program.name) {
       for offset in 0..line.working { works[(line.start + line.switching + offset) % cycle] = true }
+      expect (line.period, line.offset) == (program.period, program.offset)
       expect (line.check == "Passes") == passes
     }
 

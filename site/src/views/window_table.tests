@@ -23,42 +23,51 @@ test "the export has the same windows" {
   lines = exported(tab)
   expect tab.downloads()[0].name == "Fly-by-wire computer windows.csv" and lines.size == 16
   expect lines[0]
-    == "core|program|start|length|switching|working|wraps|start_ms|length_ms|cycle|tick_us|check|plan_check"
-  expect lines[2] == "1|Control law|5|8|1|7|no|2.5|4|60|500|Passes|Fails"
-  expect lines[14] == "2|Displays|46|7|1|6|no|23|3.5|60|500|Short of budget|Fails"
-  expect lines[15] == "2|Health|57|6|1|5|yes|28.5|3|60|500|Passes|Fails"
+    == "core|program|start|length|switching|working|wraps|start_ms|length_ms|cycle|tick_us|check|plan_check|period|offset"
+  expect lines[2] == "1|Control law|5|8|1|7|no|2.5|4|60|500|Passes|Fails|20|0"
+  expect lines[14] == "2|Displays|46|7|1|6|no|23|3.5|60|500|Short of budget|Fails|30|0"
+  expect lines[15] == "2|Health|57|6|1|5|yes|28.5|3|60|500|Passes|Fails|60|0"
 }
 
 test "the export flags a clash, and keeps an awkward name in one cell" {
   tab = open_tab("/")
   enter(tab, "Name of Air data", `Air, "raw"`)
   drag(tab, 2, 3, 3)
-  expect exported(tab)[10] == `2|Air, "raw"|3|1|1|0|no|1.5|0.5|60|500|On two cores|Fails`
+  expect exported(tab)[10] == `2|Air, "raw"|3|1|1|0|no|1.5|0.5|60|500|On two cores|Fails|20|0`
 }
 
 test "a window that stops at the end of the cycle doesn't wrap" {
   tab = open_tab("/")
   tab.click("Paint Servos")
   drag(tab, 1, 58, 59)
-  expect exported(tab)[9] == "1|Servos|53|7|1|6|no|26.5|3.5|60|500|Passes|Fails"
+  expect exported(tab)[9] == "1|Servos|53|7|1|6|no|26.5|3.5|60|500|Passes|Fails|20|0"
 }
 
-fn count_ending(tab: BrowserTab, ending: Str) -> (Int, Int) {
+// How many rows have this `check` and `plan_check`, and how many there are.
+fn count_checked(tab: BrowserTab, checks: Str) -> (Int, Int) {
   rows = exported(tab)[1..]
-  (rows.count(row => row.ends_with(ending)), rows.size)
+  (rows.count(row => row.split('|').list()[11..13].join("|") == checks), rows.size)
 }
 
 test "every row of the export says whether the whole plan passes" {
   tab = open_tab("/")
   enter(tab, "Budget of Displays", "6")
-  expect count_ending(tab, "|Passes|Passes") == (15, 15)
-  expect exported(tab)[0].ends_with("|tick_us|check|plan_check")
+  expect count_checked(tab, "Passes|Passes") == (15, 15)
+  expect exported(tab)[0].ends_with("|tick_us|check|plan_check|period|offset")
   tab.click(role(:tab, "Altitude to screen"))
   enter(tab, "Limit, in ticks", "61")
-  expect count_ending(tab, "|Passes|Fails") == (15, 15)
-  expect exported(tab)[1] == "1|Air data|0|5|1|4|no|0|2.5|60|500|Passes|Fails"
+  expect count_checked(tab, "Passes|Fails") == (15, 15)
+  expect exported(tab)[1] == "1|Air data|0|5|1|4|no|0|2.5|60|500|Passes|Fails|20|0"
   enter(tab, "Limit, in ticks", "62")
-  expect count_ending(tab, "|Passes|Passes") == (15, 15)
+  expect count_checked(tab, "Passes|Passes") == (15, 15)
   tab.click("Add a program")
-  expect count_ending(tab, "|Passes|Fails") == (15, 15)
+  expect count_checked(tab, "Passes|Fails") == (15, 15)
+}
+
+test "each row of the export ends with its program's period and offset" {
+  tab = open_tab("/")
+  enter(tab, "Offset of Servos", "13")
+  lines = exported(tab)
+  expect lines[3] == "1|Servos|13|5|1|4|no|6.5|2.5|60|500|Passes|Fails|20|13"
+  expect lines[4] == "1|Air data|20|5|1|4|no|10|2.5|60|500|Passes|Fails|20|0"
 }
