@@ -1,0 +1,103 @@
+// Paints windows that are given by number. Unlike a stroke, this never paints over another program.
+import ./grid { Cycle, ProgramId, Span, Tick }
+import ./plan { Plan }
+
+pub data Placement { program: ProgramId, core: Int, span: Span, in_every_period: Bool }
+
+pub type Refusal = uneven_period | over_period | taken(tick: Tick, by: ProgramId)
+
+// Whether a tick of its core is in the window, or in one of its copies.
+spec fn Placement.wants(self, plan: Plan, tick: Int) -> Bool {
+  (cycle, period) = (plan.grid.cycle, plan.program(@program).period)
+  any number in 0..if @in_every_period { cycle / period } else { 1 } {
+    (tick - @span.start - number * period).floor_mod(cycle) < @span.length
+  }
+}
+
+spec fn Placement.would_take(self, plan: Plan, tick: Int) -> Bool {
+  @wants(plan, tick) and plan.grid.owner(@core, tick) is some(owner) and owner != @program
+}
+
+// The one refusal that's due, if any is.
+spec fn Placement.is_refused_as(self, plan: Plan, refusal: Refusal) -> Bool {
+  period = plan.program(@program).period
+  is_uneven = @in_every_period and plan.grid.cycle % period != 0
+  is_over = @in_every_period and @span.length > period
+  match refusal {
+    :uneven_period => is_uneven
+    :over_period => not is_uneven and is_over
+    :taken(tick, by) => not is_uneven
+      and not is_over
+      and @would_take(plan, tick)
+      and plan.grid.owner(@core, tick) == by
+      and every lower in 0..tick { not @would_take(plan, lower) }
+  }
+}
+
+// Returns why it's refused, or none once it's done.
+pub fn Placement.apply(self, edit plan: Plan) -> Refusal? {
+  require 0 <= @core < plan.grid.cores.size
+  require @span.start < plan.grid.cycle and @span.length <= plan.grid.cycle
+  claim every refusal: Refusal { (result == refusal) == @is_refused_as(old plan, refusal) }
+
+  // All of the change is made or none of it, and only paint changes.
+  claim if result is not none { identical(plan, old plan) }
+  claim differs_only_in_paint(plan, old plan)
+  claim every core in 0..plan.grid.cores.size {
+    every tick in 0..plan.grid.cycle {
+      if result is none {
+        plan.grid.cores[core][tick]
+          == if core == @core and @wants(old plan, tick) {
+            some(@program)
+          } else {
+            old plan.grid.cores[core][tick]
+          }
+      }
+    }
+  }
+
+  // No other program ever loses a tick, or gains one.
+  claim spares_others(plan, old plan, @program)
+
+  cycle = plan.grid.cycle
+  stride = if @in_every_period { plan.program(@program).period } else { cycle }
+  if cycle % stride != 0 { return :uneven_period }
+  if @span.length > stride { return :over_period }
+  spans = copies(@span, stride, cycle)
+  for tick, owner in plan.grid.cores[@core] {
+    if owner is some(other) and other != @program and spans.any(it => it.covers(tick, cycle)) {
+      return :taken(tick, other)
+    }
+  }
+
+  paint_all(edit plan, @core, spans, @program)
+  none
+}
+
+spec fn differs_only_in_paint(after: Plan, before: Plan) -> Bool {
+  (after.title, after.tick_length, after.switch_cost)
+      == (before.title, before.tick_length, before.switch_cost)
+    and (after.programs, after.chains) == (before.programs, before.chains)
+    and after.grid.cycle == before.grid.cycle
+    and after.grid.cores.size == before.grid.cores.size
+}
+
+spec fn spares_others(after: Plan, before: Plan, program: ProgramId) -> Bool {
+  every core in 0..before.grid.cores.size {
+    every tick in 0..before.grid.cycle {
+      (was, now) = (before.grid.owner(core, tick), after.grid.owner(core, tick))
+      now == was or ((was is none or was == program) and (now is none or now == program))
+    }
+  }
+}
+
+fn copies(span: Span, stride: Int, cycle: Cycle) -> List<Span> {
+  List.filled_by(cycle / stride, number => Span {
+    ..span,
+    start: (span.start + number * stride) % cycle,
+  })
+}
+
+fn paint_all(edit plan: Plan, core: Int, spans: [Span], owner: ProgramId?) {
+  for span in spans { plan.paint(core, span, owner) }
+}
