@@ -3,8 +3,10 @@ import widgets/tooltips
 import ./state/commands
 import ./state/document
 import ./state/files
+import ./state/form
 import ./views/chains { Chains }
 import ./views/help { Help }
+import ./views/place_form { PlaceForm }
 import ./views/problems { Problems }
 import ./views/save_question { SaveQuestion }
 import ./views/setup { Computer, Programs }
@@ -34,6 +36,7 @@ view Page() {
     </main>
     if commands.shows_help { <Help/> }
     if files.question is some(question) { <SaveQuestion question={question}/> }
+    if form.opened is some(opened) { <PlaceForm opened={opened}/> }
     <toasts.ToastList/>
     <tooltips.Tooltips/>
   </div>

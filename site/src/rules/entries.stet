@@ -1,6 +1,6 @@
 // What the number fields take, and how their text is read.
 import unicode
-import ./grid { CoreCount, Cycle, max_cores, max_cycle }
+import ./grid { CoreCount, Cycle, Tick, max_cores, max_cycle }
 import ./periods { Budget, Offset, PeriodLength }
 import ./plan { Limit, Microseconds }
 import ./windows { SwitchCost }
@@ -14,6 +14,8 @@ pub type Quantity =
   | budget
   | offset(period: PeriodLength)
   | limit
+  | start(cycle: Cycle)
+  | length(cycle: Cycle)
 
 // What a quantity's field is called, and the least and the greatest that it takes.
 table terms(quantity: Quantity) -> (Str, Int, Int) {
@@ -25,6 +27,8 @@ table terms(quantity: Quantity) -> (Str, Int, Int) {
   :budget         => ("Budget", 1, 1000)
   :offset(period) => ("Offset", 0, period - 1)
   :limit          => ("Limit, in ticks", 1, 100_000)
+  :start(cycle) => ("Start", 0, cycle - 1)
+  :length(cycle) => ("Length", 1, cycle)
 }
 
 pub fn Quantity.advice(self) -> Text {
@@ -43,6 +47,8 @@ pub fn Quantity.allows(self, number: Int) -> Bool {
     :budget => Budget.of(number) is not none
     :offset(period) => Offset.of(number) is not none and number < period
     :limit => Limit.of(number) is not none
+    :start(cycle) => Tick.of(number) is not none and number < cycle
+    :length(cycle) => Cycle.of(number) is not none and number <= cycle
   }
 
   (_, least, greatest) = terms(self)

@@ -56,9 +56,13 @@ pub fn redo_step() {
 // so making it to a newer one could erase their work.
 pub fn confirm_current() -> Bool { confirm_still(@revision) }
 
-pub fn confirm_still(seen: Int) -> Bool {
+pub fn is_still(seen: Int) -> Bool {
   @store.read_again()
-  if @revision == seen { return true }
+  @revision == seen
+}
+
+pub fn confirm_still(seen: Int) -> Bool {
+  if is_still(seen) { return true }
   toasts.show(
     "Another tab had changed this plan, so your change wasn't made. Here's the latest.",
     kind: :warning,

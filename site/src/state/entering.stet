@@ -6,12 +6,15 @@ import ../rules/entries { Quantity, whole_number }
 import ../rules/plan { Name, max_letters }
 
 pub fn number(typed: Str, quantity: Quantity, accept: fn(Int)) {
-  has_decimal_comma = typed.has(',') and is_comma_decimal()
-  if whole_number(typed, has_decimal_comma) is some(entered) and quantity.allows(entered) {
-    accept(entered)
-  } else {
-    refuse(quantity.advice())
+  match read_number(typed, quantity) {
+    some(entered) => accept(entered)
+    none => refuse(quantity.advice())
   }
+}
+
+pub fn read_number(typed: Str, quantity: Quantity) -> Int? {
+  entered = try whole_number(typed, typed.has(',') and is_comma_decimal())
+  if quantity.allows(entered) { entered } else { none }
 }
 
 pub fn name(typed: Str, accept: fn(Name), noun: Str = "name") {

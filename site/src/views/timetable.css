@@ -1,3 +1,4 @@
+.buttons { display: flex; align-items: center; gap: 0.2rem }
 .scroller { overflow-x: auto; isolation: isolate }
 .board { user-select: none }
 .board h3.hint { position: sticky; left: 0; width: fit-content; margin-block: 0.6rem 0.25rem; font-weight: 400 }

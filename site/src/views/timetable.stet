@@ -1,6 +1,7 @@
 // The cycle: its cores, and under them each program's periods.
 import icons { Icon }
 import ../rules/words
+import ../state/form
 import ../state/shown
 import ./core_lane { Legend }
 import ./easel { Easel, Readout }
@@ -29,7 +30,10 @@ pub view Timetable() {
       <p class="hint">
         "Repeats every {words.milliseconds(@cycle, shown.plan.tick_length)} ms. Pick a program, and drag along a core."
       </p>
-      <div class="end">
+      <div class="end buttons">
+        <button class="small" disabled={shown.plan.programs.is_empty()} on.click={form.open_new()}>
+          <Icon name={icons.plus}/>"Place windows"
+        </button>
         <button
           class="ghost icon small"
           aria-label="Zoom out"

@@ -1,0 +1,93 @@
+// The form that places windows by number.
+import ../rules/entries { Quantity }
+import ../rules/grid { ProgramId, Span }
+import ../rules/placing { Placement, Refusal }
+import ../rules/plan { Plan }
+import ../rules/words
+import ./document
+import ./entering
+import ./painting
+
+// There's no length until one is typed.
+pub data Entries {
+  program: ProgramId,
+  core: Int = 0,
+  start: Text = "0",
+  length: Text? = none,
+  in_every_period: Bool = false,
+}
+
+// It keeps the plan that it was opened on, since another tab may remove its program or its core.
+pub data Form { plan: Plan, revision: Int, first_entries: Entries }
+
+pub var opened: Form? = none
+pub var refusals: List<Text> = []
+
+pub fn Form.length_of(self, entered: Entries) -> Text {
+  suggested = min(@plan.program(entered.program).budget + @plan.switch_cost, @plan.grid.cycle)
+  entered.length else "{suggested}"
+}
+
+pub fn open_new() {
+  first = document.saved.programs.first() else return
+  open(Entries { program: if painting.tool is :brush(id) { id } else { first.id } })
+}
+
+fn open(first_entries: Entries) {
+  @opened = Form { plan: document.saved, revision: document.revision, first_entries }
+  @refusals = []
+}
+
+pub fn close() { @opened = none }
+
+pub fn place(entered: Entries) {
+  form = current() else return
+  cycle = form.plan.grid.cycle
+  (start, length) = (read_number(entered.start, :start(cycle)), read_number(form.length_of(entered), :length(cycle)))
+  placement = Placement {
+    program: entered.program,
+    core: entered.core,
+    span: Span { start: start else return, length: length else return },
+    in_every_period: entered.in_every_period,
+  }
+
+  var changed = copy form.plan
+  match placement.apply(edit changed) {
+    some(refusal) => @refusals.push(reason(refusal, placement, form.plan))
+    none => finish(changed)
+  }
+}
+
+// Begins an attempt. The entries were made for one plan, so they're never tried on another.
+fn current() -> Form? {
+  form = copy (try @opened)
+  @refusals = []
+  if document.is_still(form.revision) { return form }
+  @refusals.push(
+    "The plan has changed since this form was opened, so your change wasn't made. Cancel to see the latest."
+  )
+
+  none
+}
+
+fn read_number(typed: Str, quantity: Quantity) -> Int? {
+  number = entering.read_number(typed, quantity)
+  if number is none { @refusals.push(quantity.advice()) }
+  number
+}
+
+fn reason(refusal: Refusal, placement: Placement, source: Plan) -> Text {
+  program = source.program(placement.program)
+  match refusal {
+    :uneven_period =>
+      "{program.name} can't be placed in every period, since its period of {program.period} doesn't divide the cycle of {source.grid.cycle}."
+    :over_period =>
+      "{program.name} can't have {words.ticks(placement.span.length)} in every period, since that's over its period of {program.period}."
+    :taken(tick, by) =>
+      "Nothing was placed, since {source.name_of(by)} has tick {tick} of core {placement.core + 1}."
+  }
+}
+
+fn finish(changed: Plan) {
+  if document.change(it => it = copy changed) { close() }
+}

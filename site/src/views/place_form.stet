@@ -1,0 +1,52 @@
+// The form that places windows by number.
+import widgets/dialog
+import ../rules/words
+import ../state/form { Form }
+
+pub view PlaceForm(opened: Form) {
+  var entries = opened.first_entries
+  live program = opened.plan.program(@entries.program)
+
+  <dialog.Dialog class="place" aria-labelledby="place-title" on.close={form.close()}>
+    <h2 id="place-title">"Place windows"</h2>
+    <form on.submit={form.place(@entries)}>
+      <div class="entries">
+        <label class="program">
+          "Program"
+          <select value={edit @entries.program}>
+            for it in opened.plan.programs { <option value={it.id}>{it.name}</option> }
+          </select>
+        </label>
+        <label>
+          "Core"
+          <select value={edit @entries.core}>
+            for core in 0..opened.plan.grid.cores.size {
+              <option value={core}>"Core {core + 1}"</option>
+            }
+          </select>
+        </label>
+        <label>"Start" <input inputmode="numeric" value={edit @entries.start}/></label>
+        <label>
+          "Length"
+          <input
+            inputmode="numeric"
+            value={opened.length_of(@entries)}
+            on.input={@entries.length = copy value}
+          />
+        </label>
+      </div>
+      <label>
+        <input type="checkbox" checked={edit @entries.in_every_period}/>"In every period"
+      </label>
+      <p class="hint">
+        "{@program.name} needs {words.ticks(@program.budget)} in every {@program.period}, "
+        "and a switch takes {opened.plan.switch_cost}."
+      </p>
+      for refusal in form.refusals { <p class="alert danger" role="alert">{refusal}</p> }
+      <footer>
+        <button class="primary">"Place"</button>
+        <button type="button" on.click={form.close()}>"Cancel"</button>
+      </footer>
+    </form>
+  </dialog.Dialog>
+}
