@@ -1,6 +1,8 @@
-// Paints windows that are given by number. Unlike a stroke, this never paints over another program.
+// Paints and frees windows that are given by number. Unlike a stroke, this never takes a tick from
+// another program.
 import ./grid { Cycle, ProgramId, Span, Tick }
 import ./plan { Plan }
+import ./windows { Window, windows_of }
 
 pub data Placement { program: ProgramId, core: Int, span: Span, in_every_period: Bool }
 
@@ -34,8 +36,19 @@ spec fn Placement.is_refused_as(self, plan: Plan, refusal: Refusal) -> Bool {
   }
 }
 
-// Returns why it's refused, or none once it's done.
-pub fn Placement.apply(self, edit plan: Plan) -> Refusal? {
+// Whether a tick is in this window of the plan, or in one of its repeats if those are to go too.
+spec fn is_freed(plan: Plan, window: Window, with_repeats: Bool, core: Int, tick: Int) -> Bool {
+  core == window.core and any it in windows_of(plan.grid, plan.switch_cost) {
+    distance = it.span.start - window.span.start
+    it.holds(tick, plan.grid.cycle)
+      and (it.program, it.core, it.span.length) == (window.program, core, window.span.length)
+      and (distance == 0 or (with_repeats and distance % plan.program(it.program).period == 0))
+  }
+}
+
+// `replaced` is freed first, in the same change. Returns why it's refused, or none once it's done.
+pub fn Placement.apply(self, edit plan: Plan, replaced: Window? = none) -> Refusal? {
+  require if replaced is some(window) { window.program == @program }
   require 0 <= @core < plan.grid.cores.size
   require @span.start < plan.grid.cycle and @span.length <= plan.grid.cycle
   claim every refusal: Refusal { (result == refusal) == @is_refused_as(old plan, refusal) }
@@ -49,9 +62,12 @@ pub fn Placement.apply(self, edit plan: Plan) -> Refusal? {
         plan.grid.cores[core][tick]
           == if core == @core and @wants(old plan, tick) {
             some(@program)
-          } else {
-            old plan.grid.cores[core][tick]
-          }
+          } else if replaced is some(window)
+              and is_freed(old plan, window, @in_every_period, core, tick) {
+                none
+              } else {
+                old plan.grid.cores[core][tick]
+              }
       }
     }
   }
@@ -70,8 +86,42 @@ pub fn Placement.apply(self, edit plan: Plan) -> Refusal? {
     }
   }
 
+  if replaced is some(window) { free(edit plan, window, @in_every_period) }
   paint_all(edit plan, @core, spans, @program)
   none
+}
+
+pub fn free(edit plan: Plan, window: Window, with_repeats: Bool) {
+  require 0 <= window.core < plan.grid.cores.size
+  claim differs_only_in_paint(plan, old plan) and spares_others(plan, old plan, window.program)
+  claim every core in 0..plan.grid.cores.size {
+    every tick in 0..plan.grid.cycle {
+      plan.grid.cores[core][tick]
+        == if is_freed(old plan, window, with_repeats, core, tick) {
+          none
+        } else {
+          old plan.grid.cores[core][tick]
+        }
+    }
+  }
+
+  freed = repeats_of(plan, window).filter(it => with_repeats or it.span.start == window.span.start)
+  paint_all(edit plan, window.core, freed.map(it => it.span), none)
+}
+
+// Whether the cycle is two periods or more, and the window comes again in each of them.
+pub fn is_in_every_period(plan: Plan, window: Window) -> Bool {
+  (cycle, period) = (plan.grid.cycle, plan.program(window.program).period)
+  period < cycle and repeats_of(plan, window).size * period == cycle
+}
+
+// The window itself is among them.
+fn repeats_of(plan: Plan, window: Window) -> List<Window> {
+  period = plan.program(window.program).period
+  windows_of(plan.grid, plan.switch_cost).filter(it => {
+    (it.program, it.core, it.span.length) == (window.program, window.core, window.span.length)
+      and (it.span.start - window.span.start) % period == 0
+  })
 }
 
 spec fn differs_only_in_paint(after: Plan, before: Plan) -> Bool {

@@ -1,7 +1,6 @@
 import ./plan { Program }
 import ./sketches { Doodle, Few, Short, grid_of, sketch_of }
 import ./grid { Grid }
-import ./windows { windows_of }
 
 fn plan_of(drawn: Grid, period: Int) -> Plan {
   var made = Plan("Test", drawn.cycle, drawn.core_count())
@@ -70,5 +69,87 @@ test "placing does what painting a tick at a time would" (doodle: Doodle, entry:
     placement = entry.in_cycle(doodle.cycle)
     expect placement.apply(edit edited) == model(edit expected, placement, period)
     expect edited.grid.cores == expected
+  }
+}
+
+// Frees the window of "a" that starts at this tick of the first core, with its repeats.
+fn freed(cores: [Str], start: Int, period: Int) -> Text {
+  var edited = plan_of(grid_of(cores), period)
+  window = windows_of(edited.grid, 0).first_where(it => it.span.start == start) else panic("none")
+  free(edit edited, window, true)
+  sketch_of(edited.grid).join(" ")
+}
+
+test "a repeat has the same program, core and length, and starts whole periods away" {
+  expect freed(["a..aa..a"], 3, 4) == "........"
+  expect freed(["a...aa.."], 0, 4) == "....aa.."
+  expect freed(["a...b..."], 0, 4) == "....b..."
+  expect freed(["a..a...."], 0, 4) == "...a...."
+  expect freed(["a.......", "....a..."], 0, 4) == "........ ....a..."
+}
+
+test "if the period doesn't divide the cycle, repeats aren't sought in other cycles" {
+  expect freed([".a..a.a....a"], 6, 5) == "....a......."
+}
+
+fn is_ticked(cores: [Str], period: Int) -> Bool {
+  source = plan_of(grid_of(cores), period)
+  is_in_every_period(source, windows_of(source.grid, 0)[0])
+}
+
+expect is_ticked(["a..aa..a"], 4) and is_ticked(["a.a.a.a."], each(2, 4))
+expect not is_ticked(["a.a.a..."], 2) and not is_ticked(["a..a..a."], 3)
+expect not is_ticked(["a......."], each(8, 16)) and not is_ticked(["aaaaaaaa"], 4)
+
+// Whether a window of just this program and length starts at this tick, going by the paint alone.
+fn starts_at(owners: [ProgramId?], like: Window, start: Int) -> Bool {
+  length = like.span.length
+  if length == owners.size { return start == 0 }
+  owned = List.filled_by(
+    length + 2,
+    at => owners[(start - 1 + at).floor_mod(owners.size)] == like.program,
+  )
+  owned == [false] + List.filled(length, true) + [false]
+}
+
+test "editing frees the window and its repeats and then places, or else does nothing" (
+  doodle: Doodle,
+  entry: Entry,
+  is_regular: Bool,
+) {
+  set_time_limit(120s)
+  for period in 1..=7 {
+    var before = plan_of(doodle.grid(), period)
+
+    // A doodle seldom has repeats of its own.
+    if is_regular {
+      regular = Entry { ..entry, start: 1, length: 1 + period / 3, in_every_period: true }
+      _ = regular.in_cycle(doodle.cycle).apply(edit before)
+    }
+
+    for window in windows_of(before.grid, 1) {
+      var expected = copy before.grid.cores, removed = copy before, edited = copy before
+      starts = List.filled_by(doodle.cycle, start => start).filter(start => {
+        (start - window.span.start) % period == 0
+          and starts_at(before.grid.cores[window.core], window, start)
+      })
+
+      expect is_in_every_period(before, window)
+        == (doodle.cycle % period == 0
+          and period < doodle.cycle
+          and starts.size == doodle.cycle / period)
+      for start in starts.filter(it => entry.in_every_period or it == window.span.start) {
+        for step in 0..window.span.length {
+          expected[window.core][(start + step) % doodle.cycle] = none
+        }
+      }
+
+      free(edit removed, window, entry.in_every_period)
+      expect removed.grid.cores == expected
+      placement = Placement { ..entry.in_cycle(doodle.cycle), program: window.program }
+      refusal = placement.apply(edit edited, replaced: window)
+      expect refusal == model(edit expected, placement, period)
+      expect if refusal is none { edited.grid.cores == expected } else { edited == before }
+    }
   }
 }

@@ -1,8 +1,10 @@
-// The form that places windows by number.
+// The form that places, edits and removes windows by number.
 import ../rules/entries { Quantity }
 import ../rules/grid { ProgramId, Span }
-import ../rules/placing { Placement, Refusal }
+import ../rules/placing { Placement, Refusal, free, is_in_every_period }
 import ../rules/plan { Plan }
+import ../rules/strokes { Cell, window_at }
+import ../rules/windows { Window }
 import ../rules/words
 import ./document
 import ./entering
@@ -18,7 +20,7 @@ pub data Entries {
 }
 
 // It keeps the plan that it was opened on, since another tab may remove its program or its core.
-pub data Form { plan: Plan, revision: Int, first_entries: Entries }
+pub data Form { plan: Plan, revision: Int, first_entries: Entries, edited: Window? }
 
 pub var opened: Form? = none
 pub var refusals: List<Text> = []
@@ -33,8 +35,21 @@ pub fn open_new() {
   open(Entries { program: if painting.tool is :brush(id) { id } else { first.id } })
 }
 
-fn open(first_entries: Entries) {
-  @opened = Form { plan: document.saved, revision: document.revision, first_entries }
+pub fn open_window(cell: Cell) {
+  window = window_at(document.saved, cell) else return
+  first_entries = Entries {
+    program: window.program,
+    core: window.core,
+    start: "{window.span.start}",
+    length: "{window.span.length}",
+    in_every_period: is_in_every_period(document.saved, window),
+  }
+
+  open(first_entries, edited: window)
+}
+
+fn open(first_entries: Entries, edited: Window? = none) {
+  @opened = Form { plan: document.saved, revision: document.revision, first_entries, edited }
   @refusals = []
 }
 
@@ -52,10 +67,17 @@ pub fn place(entered: Entries) {
   }
 
   var changed = copy form.plan
-  match placement.apply(edit changed) {
+  match placement.apply(edit changed, replaced: form.edited) {
     some(refusal) => @refusals.push(reason(refusal, placement, form.plan))
     none => finish(changed)
   }
+}
+
+pub fn remove(with_repeats: Bool) {
+  form = current() else return
+  var changed = copy form.plan
+  free(edit changed, form.edited else return, with_repeats)
+  finish(changed)
 }
 
 // Begins an attempt. The entries were made for one plan, so they're never tried on another.

@@ -1,4 +1,4 @@
-// The form that places windows by number.
+// The form that places, edits and removes windows by number.
 import widgets/dialog
 import ../rules/words
 import ../state/form { Form }
@@ -8,12 +8,17 @@ pub view PlaceForm(opened: Form) {
   live program = opened.plan.program(@entries.program)
 
   <dialog.Dialog class="place" aria-labelledby="place-title" on.close={form.close()}>
-    <h2 id="place-title">"Place windows"</h2>
+    <h2 id="place-title">
+      match opened.edited {
+        some(window) => "Edit the window from tick {window.span.start} of core {window.core + 1}"
+        none => "Place windows"
+      }
+    </h2>
     <form on.submit={form.place(@entries)}>
       <div class="entries">
         <label class="program">
           "Program"
-          <select value={edit @entries.program}>
+          <select value={edit @entries.program} disabled={opened.edited is not none}>
             for it in opened.plan.programs { <option value={it.id}>{it.name}</option> }
           </select>
         </label>
@@ -46,6 +51,11 @@ pub view PlaceForm(opened: Form) {
       <footer>
         <button class="primary">"Place"</button>
         <button type="button" on.click={form.close()}>"Cancel"</button>
+        if opened.edited is not none {
+          <button type="button" class="danger end" on.click={form.remove(@entries.in_every_period)}>
+            "Remove"
+          </button>
+        }
       </footer>
     </form>
   </dialog.Dialog>

@@ -1,7 +1,7 @@
 import json
 import test_tabs { BrowserTab, css, open_tab, role }
 import ../rules/examples
-import ./driving { delays, enter, idle, periods, problems, tried }
+import ./driving { delays, enter, idle, problems, tried }
 
 with test_tabs
 
@@ -160,17 +160,99 @@ test "the keys alone can place windows" {
   expect idle(tab)[0] == "6 idle"
 }
 
+const servos_33 = "Edit Servos from tick 33 of core 1"
+
+test "a window is moved or removed with its repeats or alone, each as one step for Undo" {
+  set_time_limit(120s)
+  tab = open_tab("/")
+  tab.click(servos_33)
+  expect entries(tab) == ("33", "5", true) and tab.is_disabled("Program")
+  enter(tab, "Start", "36")
+  expect refusals(tab) == ["Nothing was placed, since Air data has tick 0 of core 1."]
+  expect windows(tab, 2) == ["13+5", "33+5", "53+5"]
+  enter(tab, "Start", "35")
+  expect windows(tab, 2) == ["15+5", "35+5", "55+5"] and delays(tab)[0] == "38 / 40"
+  for target in ["Undo", servos_33, "In every period"] { tab.click(target) }
+  enter(tab, "Start", "35")
+  expect windows(tab, 2) == ["13+5", "35+5", "53+5"]
+  for target in ["Undo", servos_33, "Remove"] { tab.click(target) }
+  expect windows(tab, 2) == [] and tab.count(css("#windows tbody tr")) == 12
+  tab.click("Undo")
+  expect windows(tab, 2) == ["13+5", "33+5", "53+5"] and tab.is_disabled("Undo")
+}
+
+test "the box isn't ticked if a period has no repeat, and ticking it evens them out" {
+  tab = open_tab("/")
+  tab.click("Edit Displays from tick 16 of core 2")
+  expect entries(tab) == ("16", "9", false)
+  for target in ["In every period", "Place"] { tab.click(target) }
+  expect windows(tab, 4) == ["16+9", "46+9"] and tab.is_visible("All checks pass")
+}
+
+test "Remove frees the window that was opened, whatever the fields say" {
+  tab = open_tab("/")
+  for target in [servos_33, "In every period"] { tab.click(target) }
+  for (field, text) in [("Core", "Core 2"), ("Start", "13"), ("Length", "soon")] {
+    tab.type(field, text)
+  }
+
+  tab.click("Remove")
+  expect windows(tab, 2) == ["13+5", "53+5"] and idle(tab) == ["11 idle", "7 idle"]
+}
+
+test "a window across the end can go to another core, and its offset stays" {
+  tab = open_tab("/")
+  enter(tab, "Cores", "3")
+  enter(tab, "Offset of Health", "7")
+  tab.click("Edit Health from tick 57 of core 2")
+  expect entries(tab) == ("57", "6", false)
+  tab.type("Core", "Core 3")
+  enter(tab, "Start", "59")
+  expect windows(tab, 5) == ["26+7", "59+6"] and idle(tab) == ["6 idle", "13 idle", "54 idle"]
+  expect tab.value("Offset of Health") == "7"
+}
+
+test "placing a window where it already is leaves nothing to undo" {
+  tab = open_tab("/")
+  for target in [servos_33, "Place"] { tab.click(target) }
+  expect not is_open(tab) and tab.is_disabled("Undo") and tab.is_focused(servos_33)
+}
+
+test "the keys stay in the table when the edited row has gone" {
+  tab = open_tab("/")
+  tab.press_in(servos_33, "enter")
+  if each(true, false) { enter(tab, "Start", "35") } else { tab.press_in("Remove", "enter") }
+  expect tab.count(css("#windows:focus-within")) == 1
+  tab.press("ctrl+z")
+  expect windows(tab, 2) == ["13+5", "33+5", "53+5"]
+}
+
 const stale = "The plan has changed since this form was opened, so your change wasn't made. Cancel to see the latest."
 
 test "once another tab has saved, the form changes nothing, however often it's tried" {
   set_time_limit(120s)
   theirs = json.encode(each(examples.blank(), examples.hidden_faults()))
+  (opener, button) = each(("Place windows", "Place"), (servos_33, "Place"), (servos_33, "Remove"))
   tab = open_tab("/")
-  fill(tab, "Servos", 1, "18", "2")
+  tab.click(opener)
+  tab.type("Start", "18")
+  tab.type("Length", "2")
   tab.store(:unsent, "plan", theirs, is_heard: each(true, false))
   for _ in 0..2 {
-    tab.click("Place")
-    expect refusals(tab) == [stale] and entries(tab) == ("18", "2", false)
+    tab.click(button)
+    expect refusals(tab) == [stale] and (tab.value("Start"), tab.value("Length")) == ("18", "2")
     expect tab.stored(:unsent, "plan") == theirs
   }
+}
+
+test "of two tabs that want the same ticks, only the first gets them" {
+  (tab, other) = (open_tab("/"), open_tab("/"))
+  fill(tab, "Servos", 1, "18", "2")
+  fill(other, "Health", 1, "19", "1")
+  for it in [other, tab] { it.click("Place") }
+  expect refusals(tab) == [stale]
+  tab.click("Cancel")
+  fill(tab, "Servos", 1, "18", "2")
+  tab.click("Place")
+  expect refusals(tab) == ["Nothing was placed, since Health has tick 19 of core 1."]
 }

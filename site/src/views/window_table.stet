@@ -2,8 +2,10 @@
 import icons { Icon }
 import extra/data_table { column }
 import ../rules/exporting { WindowRow, rows_of }
+import ../rules/strokes { Cell }
 import ../rules/words
 import ../state/files
+import ../state/form
 import ../state/shown
 
 pub view WindowTable() {
@@ -17,6 +19,7 @@ pub view WindowTable() {
     column("start_ms", "Starts at", numeric: true, has_data: false),
     column("length_ms", "Lasts", numeric: true, has_data: false),
     column("check", "Program's check"),
+    data_table.actions_column("Edit", width: 72),
   ]
   live rows = rows_of(shown.plan, shown.verdicts)
   live listing = data_table.table(@rows, row => "{row.core}:{row.start}", @columns)
@@ -43,6 +46,7 @@ pub view WindowTable() {
           "check" => <span class="status" class.success={row.passes} class.danger={not row.passes}>
             {row.check}
           </span>
+          "actions" => <EditButton row={row}/>
           else => "{@listing.cell_text(row, field)}"
         }
       }
@@ -55,6 +59,16 @@ view Owner(row: WindowRow) {
   <span class="swatch" data-program={row.program_id}></span>
   " {row.program} "
   if row.wraps { <span class="badge">"crosses the end"</span> }
+}
+
+view EditButton(row: WindowRow) {
+  <button
+    class="small"
+    aria-label="Edit {row.program} from tick {row.start} of core {row.core}"
+    on.click={form.open_window(Cell { core: row.core - 1, tick: row.start })}
+  >
+    "Edit"
+  </button>
 }
 
 fn in_ms(ticks: Int) -> Text { "{words.milliseconds(ticks, shown.plan.tick_length)} ms" }

@@ -13,9 +13,9 @@ fn exported(tab: BrowserTab) -> List<Text> {
 test "the table lists each window once" {
   tab = open_tab("/")
   rows = tab.texts(css("#windows tbody tr"))
-  expect rows.size == 15 and rows[1] == "1 Control law 5 8 1 7 2.5 ms 4 ms Passes"
-  expect rows[13] == "2 Displays 46 7 1 6 23 ms 3.5 ms Short of budget"
-  expect rows[14] == "2 Health crosses the end 57 6 1 5 28.5 ms 3 ms Passes"
+  expect rows.size == 15 and rows[1] == "1 Control law 5 8 1 7 2.5 ms 4 ms Passes Edit"
+  expect rows[13] == "2 Displays 46 7 1 6 23 ms 3.5 ms Short of budget Edit"
+  expect rows[14] == "2 Health crosses the end 57 6 1 5 28.5 ms 3 ms Passes Edit"
 }
 
 test "the export has the same windows" {
