@@ -5,3 +5,4 @@ p { margin: 0; overflow-wrap: anywhere }
 .entries label { grid-template-columns: minmax(0, 1fr) }
 .entries :is(input, select) { width: 100%; min-width: 0 }
 .program { grid-column: 1 / -1 }
+select:disabled { color: var(--foreground); opacity: 1 }

@@ -256,3 +256,22 @@ test "of two tabs that want the same ticks, only the first gets them" {
   tab.click("Place")
   expect refusals(tab) == ["Nothing was placed, since Health has tick 19 of core 1."]
 }
+
+test "Edit is in view on a phone, and the form fits it, even with the widest name" {
+  set_time_limit(120s)
+  name = "W".repeat(40)
+  tab = open_tab("/")
+  enter(tab, "Name of Servos", name)
+  tab.resize(360, 740)
+  edit_button = "Edit {name} from tick 33 of core 1"
+  expect is_on_a_phone(tab, "[aria-label='{edit_button}']")
+  tab.click(edit_button)
+  enter(tab, "Length", "21")
+  expect refusals(tab).size == 1 and not tab.overflows_horizontally(role(:dialog))
+  expect is_on_a_phone(tab, "dialog")
+}
+
+fn is_on_a_phone(tab: BrowserTab, selector: Str) -> Bool {
+  box = tab.bounding_box(css(selector))
+  box.x >= 0.0 and box.x + box.width <= 360.0
+}
