@@ -9,6 +9,11 @@ main { max-width: 110rem; margin-inline: auto; padding: 1rem }
   aside { grid-area: 1 / 1 / -1 }
 }
 
+/* Where there's room, a heading holds a name of 20 letters. */
+@media (width >= 80rem) {
+  .app { --gutter: 11rem }
+}
+
 /* The problems come after every field, or a new one would move a control in the middle of a click. */
 @media (width < 62rem) {
   aside { display: contents }

@@ -75,3 +75,23 @@ test "a plan that was kept with two programs of one name isn't lost" {
   expect tab.value("Title") == "Three hidden faults" and not tab.is_visible(css(".alert.warning"))
   expect tab.is_visible("Servos (2) is on two cores at once, at ticks 58–59.")
 }
+
+test "on a wide screen, the lanes' headings show a name of 20 letters whole" {
+  set_time_limit(120s)
+  tab = open_tab("/")
+  tab.resize(1400, 900)
+  for (program, name) in [
+    ("Air data", "Flight management 02"),
+    ("Control law", "Memory Command Modem"),
+    ("Servos", "WEATHER RADAR BACKUP"),
+  ] {
+    enter(tab, "Name of {program}", name)
+  }
+
+  for lane in [".periods", ".hop"] {
+    expect not tab.overflows_horizontally(css("{lane} .heading > span"))
+  }
+
+  enter(tab, "Name of Health", "W".repeat(40))
+  expect tab.overflows_horizontally(css(".periods .heading > span"))
+}
