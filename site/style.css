@@ -49,7 +49,8 @@ html, body { background: light-dark(#eceff5, #0b0f16) }
 /* A notice may list many such names, and its × has to stay in reach. */
 .toast > span { min-width: 0; max-height: 40vh; overflow-y: auto; overflow-wrap: anywhere }
 
-.clash { min-width: 3px; border-block: 4px solid #e0242f; background: #e0242f80 }
+/* It's opaque, so that it looks the same over any paint. Names and figures are raised above it. */
+.clash { min-width: 3px; border-block: 4px solid #e0242f; background: #ef9197 }
 
 .panel {
   display: grid;

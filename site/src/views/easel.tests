@@ -81,3 +81,10 @@ test "a change in another tab calls off the stroke here, and is kept" {
   for key in ["down", "space", "end", "space"] { other.press_in(css("#easel"), key) }
   expect idle(tab) == ["6 idle", "60 idle"]
 }
+
+test "a stroke can begin on a window's name, which is drawn above any clash" {
+  tab = open_tab("/")
+  tab.click("Erase")
+  drag(tab, 2, 7, 7)  // This is in the middle of "Navigation".
+  expect idle(tab) == ["6 idle", "8 idle"]
+}
