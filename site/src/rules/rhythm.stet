@@ -70,7 +70,7 @@ pub fn Rhythm.of(periods: [Period], length: PeriodLength, offset: Offset) -> Rhy
 }
 
 // The moment among the listed runs that's a whole number of repeats from this one.
-fn Rhythm.phase_of(self, moment: Int) -> Int { @offset + (moment - @offset).floor_mod(@repeat) }
+spec fn Rhythm.phase_of(self, moment: Int) -> Int { @offset + (moment - @offset).floor_mod(@repeat) }
 
 // When data that's ready at some moment has been passed on. It's taken by the first run that reads
 // at or after that moment, which may be in the next repeat.
@@ -100,7 +100,7 @@ pub fn Rhythm.next_run(self, ready: Int) -> Run {
   // Data is never read before it's there, and never waits for a whole repeat.
   claim ready <= result.reads < result.writes and result.reads < ready + @repeat
 
-  phase = @phase_of(ready)
+  phase = @offset + (ready - @offset).floor_mod(@repeat)
   missed = @runs.partition_point(run => run.reads < phase)
   is_too_late = missed == @runs.size
   run = @runs[if is_too_late { 0 } else { missed }]

@@ -6,22 +6,20 @@ pub proof fn listed_periods_decide(supply: Supply, periods: [Period]) {
   claim supply.is_never_served() == every period in periods { period.run is none }
 
   prove every number: Int {
-    if number >= 0 {
-      supply.granted_in(number) == periods[number % periods.size].granted
-    }
+    supply.granted_in(number) == periods[number.floor_mod(periods.size)].granted
   } by {
     periods_repeat(supply, periods, number)
   }
 }
 
-// Every later period, however far ahead, grants what one of the listed ones does.
+// Every other period, however far ahead or behind, grants what one of the listed ones does.
 proof fn periods_repeat(supply: Supply, periods: [Period], number: Int) {
-  require supply.has_periods(periods) and number >= 0
-  claim supply.granted_in(number) == periods[number % periods.size].granted
+  require supply.has_periods(periods)
+  claim supply.granted_in(number) == periods[number.floor_mod(periods.size)].granted
 
   (count, length, cycle) = (periods.size, supply.length, supply.working.size)
-  start = (number % count) * length
-  cycles = (number / count) * ((count * length) / cycle)
+  start = supply.start_of(number.floor_mod(count))
+  cycles = number.floor_div(count) * ((count * length) / cycle)
   work_repeats(supply.working, start, start + length, cycles)
 }
 
@@ -43,15 +41,15 @@ proof fn work_grows(working: Working, from: Int, sooner: Int, later: Int) {
 }
 
 pub proof fn runs_repeat(supply: Supply, repeat: Int, times: Int, reads: Int, writes: Int) {
-  require repeat >= 1 and supply.lines_up(repeat) and times >= 0 and reads >= 0
+  require repeat >= 1 and supply.lines_up(repeat)
   claim supply.runs(reads + times * repeat, writes + times * repeat) == supply.runs(reads, writes)
 
   (working, length, shift) = (supply.working, supply.length, times * repeat)
-  start = reads / length * length
+  start = supply.start_of(supply.number_at(reads))
   (cycles, periods) = (times * (repeat / working.size), times * (repeat / length))
   prove shift == cycles * working.size
   prove shift == periods * length
-  prove (reads + shift) / length == reads / length + periods
+  prove supply.number_at(reads + shift) == supply.number_at(reads) + periods
   work_repeats(working, start, reads, cycles)
   work_repeats(working, start, reads + 1, cycles)
   work_repeats(working, start, writes, cycles)
@@ -59,14 +57,14 @@ pub proof fn runs_repeat(supply: Supply, repeat: Int, times: Int, reads: Int, wr
 
 // A period has no run but the one that's listed for it.
 pub proof fn run_is_listed(supply: Supply, periods: [Period], reads: Int, writes: Int) {
-  require supply.has_periods(periods) and reads < periods.size * supply.length
+  require supply.has_periods(periods) and supply.offset <= reads < supply.start_of(periods.size)
   require supply.runs(reads, writes)
   claim any period in periods {
     period.run is some(run) and run.reads == reads and run.writes == writes
   }
 
-  (working, number) = (supply.working, reads / supply.length)
-  start = number * supply.length
+  (working, number) = (supply.working, supply.number_at(reads))
+  start = supply.start_of(number)
   if periods[number].run is some(run) {
     work_grows(working, start, reads + 1, run.reads)
     work_grows(working, start, run.reads + 1, reads)

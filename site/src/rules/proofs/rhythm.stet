@@ -7,7 +7,7 @@ pub proof fn passing_repeats(rhythm: Rhythm, ready: Int, shift: Int) {
 
 pub proof fn periods_give_rhythm(supply: Supply, periods: [Period], rhythm: Rhythm) {
   require supply.has_periods(periods)
-  require rhythm.repeat == periods.size * supply.length
+  require rhythm.offset == supply.offset and rhythm.repeat == periods.size * supply.length
   require rhythm.runs == periods.filter_map(period => period.run)
   claim rhythm.follows(supply)
 
@@ -15,7 +15,7 @@ pub proof fn periods_give_rhythm(supply: Supply, periods: [Period], rhythm: Rhyt
     no_sooner_line_up(supply, periods, moment)
   }
 
-  prove every reads in 0..rhythm.repeat {
+  prove every reads in rhythm.offset..rhythm.offset + rhythm.repeat {
     every writes in reads..=reads + supply.length {
       if supply.runs(reads, writes) {
         any run in rhythm.runs { run.reads == reads and run.writes == writes }
@@ -43,10 +43,10 @@ proof fn next_run_happens(supply: Supply, rhythm: Rhythm, ready: Int) {
   require rhythm.follows(supply) and ready >= 0
   claim any reads in ready..rhythm.passed_on(ready) { supply.runs(reads, rhythm.passed_on(ready)) }
 
-  phase = ready % rhythm.repeat
+  phase = rhythm.phase_of(ready)
   found = rhythm.runs.find_where(run => run.reads >= phase)
   run = rhythm.runs[found else 0]
-  repeats = ready / rhythm.repeat + Int(found is none)
+  repeats = (ready - rhythm.offset).floor_div(rhythm.repeat) + Int(found is none)
   runs_repeat(supply, rhythm.repeat, repeats, run.reads, run.writes)
 }
 
@@ -56,8 +56,8 @@ proof fn no_run_is_sooner(supply: Supply, rhythm: Rhythm, ready: Int, reads: Int
 
   if not supply.runs(reads, writes) { return }
 
-  // Moved back into the first repeat, this run is one of the rhythm's, and those are in order.
-  repeats = reads / rhythm.repeat
+  // Moved into the first repeat, this run is one of the rhythm's, and those are in order.
+  repeats = (reads - rhythm.offset).floor_div(rhythm.repeat)
   shift = repeats * rhythm.repeat
   runs_repeat(supply, rhythm.repeat, repeats, reads - shift, writes - shift)
 }
