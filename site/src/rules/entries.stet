@@ -27,8 +27,8 @@ table terms(quantity: Quantity) -> (Str, Int, Int) {
   :budget         => ("Budget", 1, 1000)
   :offset(period) => ("Offset", 0, period - 1)
   :limit          => ("Limit, in ticks", 1, 100_000)
-  :start(cycle) => ("Start", 0, cycle - 1)
-  :length(cycle) => ("Length", 1, cycle)
+  :start(cycle)   => ("Start", 0, cycle - 1)
+  :length(cycle)  => ("Length", 1, cycle)
 }
 
 pub fn Quantity.advice(self) -> Text {

@@ -1,7 +1,7 @@
 // Paints and frees windows that are given by number. Unlike a stroke, this never takes a tick from
 // another program.
 import ./grid { Cycle, ProgramId, Span, Tick }
-import ./plan { Plan }
+import ./plan { Plan, is_listed }
 import ./windows { Window, windows_of }
 
 pub data Placement { program: ProgramId, core: Int, span: Span, in_every_period: Bool }
@@ -49,7 +49,7 @@ spec fn is_freed(plan: Plan, window: Window, with_repeats: Bool, core: Int, tick
 // `replaced` is freed first, in the same change. Returns why it's refused, or none once it's done.
 pub fn Placement.apply(self, edit plan: Plan, replaced: Window? = none) -> Refusal? {
   require if replaced is some(window) { window.program == @program }
-  require 0 <= @core < plan.grid.cores.size
+  require is_listed(plan.programs, @program) and 0 <= @core < plan.grid.cores.size
   require @span.start < plan.grid.cycle and @span.length <= plan.grid.cycle
   claim every refusal: Refusal { (result == refusal) == @is_refused_as(old plan, refusal) }
 
@@ -80,8 +80,11 @@ pub fn Placement.apply(self, edit plan: Plan, replaced: Window? = none) -> Refus
   if cycle % stride != 0 { return :uneven_period }
   if @span.length > stride { return :over_period }
   spans = copies(@span, stride, cycle)
+  prove every tick in 0..cycle { is_covered(spans, tick, cycle) == @wants(plan, tick) }
   for tick, owner in plan.grid.cores[@core] {
-    if owner is some(other) and other != @program and spans.any(it => it.covers(tick, cycle)) {
+    invariant every lower in 0..tick { not @would_take(plan, lower) }
+
+    if owner is some(other) and other != @program and is_covered(spans, tick, cycle) {
       return :taken(tick, other)
     }
   }
@@ -106,7 +109,16 @@ pub fn free(edit plan: Plan, window: Window, with_repeats: Bool) {
   }
 
   freed = repeats_of(plan, window).filter(it => with_repeats or it.span.start == window.span.start)
-  paint_all(edit plan, window.core, freed.map(it => it.span), none)
+  spans = freed.map(it => it.span)
+  prove every tick in 0..plan.grid.cycle {
+    is_covered(spans, tick, plan.grid.cycle)
+      == is_freed(plan, window, with_repeats, window.core, tick)
+  } by {
+    prove is_covered(spans, tick, plan.grid.cycle)
+      == any it in freed { it.holds(tick, plan.grid.cycle) }
+  }
+
+  paint_all(edit plan, window.core, spans, none)
 }
 
 // Whether the cycle is two periods or more, and the window comes again in each of them.
@@ -141,7 +153,22 @@ spec fn spares_others(after: Plan, before: Plan, program: ProgramId) -> Bool {
   }
 }
 
-fn copies(span: Span, stride: Int, cycle: Cycle) -> List<Span> {
+fn is_covered(spans: [Span], tick: Tick, cycle: Cycle) -> Bool {
+  spans.any(span => span.covers(tick, cycle))
+}
+
+fn copies(span: Span, stride: Cycle, cycle: Cycle) -> List<Span> {
+  claim every tick in 0..cycle {
+    is_covered(result, tick, cycle) == any number in 0..cycle / stride {
+      (tick - span.start - number * stride).floor_mod(cycle) < span.length
+    }
+  } by {
+    prove every number, it in result {
+      it.covers(tick, cycle)
+        == ((tick - span.start - number * stride).floor_mod(cycle) < span.length)
+    }
+  }
+
   List.filled_by(cycle / stride, number => Span {
     ..span,
     start: (span.start + number * stride) % cycle,
@@ -149,5 +176,17 @@ fn copies(span: Span, stride: Int, cycle: Cycle) -> List<Span> {
 }
 
 fn paint_all(edit plan: Plan, core: Int, spans: [Span], owner: ProgramId?) {
+  claim differs_only_in_paint(plan, old plan)
+  claim every c in 0..plan.grid.cores.size {
+    every t in 0..plan.grid.cycle {
+      plan.grid.cores[c][t]
+        == if c == core and is_covered(spans, t, plan.grid.cycle) {
+          owner
+        } else {
+          old plan.grid.cores[c][t]
+        }
+    }
+  }
+
   for span in spans { plan.paint(core, span, owner) }
 }

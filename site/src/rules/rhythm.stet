@@ -70,7 +70,9 @@ pub fn Rhythm.of(periods: [Period], length: PeriodLength, offset: Offset) -> Rhy
 }
 
 // The moment among the listed runs that's a whole number of repeats from this one.
-spec fn Rhythm.phase_of(self, moment: Int) -> Int { @offset + (moment - @offset).floor_mod(@repeat) }
+spec fn Rhythm.phase_of(self, moment: Int) -> Int {
+  @offset + (moment - @offset).floor_mod(@repeat)
+}
 
 // When data that's ready at some moment has been passed on. It's taken by the first run that reads
 // at or after that moment, which may be in the next repeat.

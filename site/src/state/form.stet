@@ -58,7 +58,10 @@ pub fn close() { @opened = none }
 pub fn place(entered: Entries) {
   form = current() else return
   cycle = form.plan.grid.cycle
-  (start, length) = (read_number(entered.start, :start(cycle)), read_number(form.length_of(entered), :length(cycle)))
+  (start, length) = (
+    read_number(entered.start, :start(cycle)),
+    read_number(form.length_of(entered), :length(cycle)),
+  )
   placement = Placement {
     program: entered.program,
     core: entered.core,
@@ -101,10 +104,8 @@ fn read_number(typed: Str, quantity: Quantity) -> Int? {
 fn reason(refusal: Refusal, placement: Placement, source: Plan) -> Text {
   program = source.program(placement.program)
   match refusal {
-    :uneven_period =>
-      "{program.name} can't be placed in every period, since its period of {program.period} doesn't divide the cycle of {source.grid.cycle}."
-    :over_period =>
-      "{program.name} can't have {words.ticks(placement.span.length)} in every period, since that's over its period of {program.period}."
+    :uneven_period => "{program.name} can't be placed in every period, since its period of {program.period} doesn't divide the cycle of {source.grid.cycle}."
+    :over_period => "{program.name} can't have {words.ticks(placement.span.length)} in every period, since that's over its period of {program.period}."
     :taken(tick, by) =>
       "Nothing was placed, since {source.name_of(by)} has tick {tick} of core {placement.core + 1}."
   }
