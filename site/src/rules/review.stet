@@ -124,7 +124,7 @@ pub fn review_for(programs: [ProgramReview], id: ProgramId) -> read ProgramRevie
   programs.first_where(it => it.program.id == id) else panic("no program has this id")
 }
 
-spec fn program_of(plan: Plan, id: ProgramId) -> Program {
+pub spec fn program_of(plan: Plan, id: ProgramId) -> Program {
   require is_listed(plan.programs, id)
   claim result.id == id and every program in plan.programs {
     if program.id == id { program == result }
