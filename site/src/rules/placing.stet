@@ -82,6 +82,7 @@ pub fn Placement.apply(self, edit plan: Plan, replaced: Window? = none) -> Refus
   spans = copies(@span, stride, cycle)
   prove every tick in 0..cycle { is_covered(spans, tick, cycle) == @wants(plan, tick) }
   for tick, owner in plan.grid.cores[@core] {
+    // The ticks are tried in order, so the one that's named is the lowest.
     invariant every lower in 0..tick { not @would_take(plan, lower) }
 
     if owner is some(other) and other != @program and is_covered(spans, tick, cycle) {

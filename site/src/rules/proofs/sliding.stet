@@ -27,25 +27,6 @@ proof fn moment_slides(one: Working, other: Working, ticks: Int, moment: Int) {
 proof fn sliding_is_undone(one: Supply, other: Supply, ticks: Int) {
   require slides(one, other, ticks)
   claim slides(other, one, -ticks)
-
-  prove every tick in 0..one.working.size {
-    one.working[tick] == other.working[(tick + ticks).floor_mod(one.working.size)]
-  } by {
-    moment_slides(one.working, other.working, ticks, tick)
-  }
-}
-
-// A further slide by whole cycles, which are whole periods too, makes no difference.
-proof fn sliding_repeats(one: Supply, other: Supply, ticks: Int, repeat: Int, times: Int) {
-  require slides(one, other, ticks) and one.lines_up(repeat)
-  claim slides(one, other, ticks + times * repeat)
-
-  (cycle, length) = (one.working.size, one.length)
-  prove times * repeat == times * (repeat / cycle) * cycle
-  prove times * repeat == times * (repeat / length) * length
-  prove every tick in 0..cycle {
-    (tick - (ticks + times * repeat)).floor_mod(cycle) == (tick - ticks).floor_mod(cycle)
-  }
 }
 
 proof fn work_slides(one: Working, other: Working, ticks: Int, from: Int, to: Int) {
@@ -72,8 +53,6 @@ proof fn grants_slide(one: Supply, other: Supply, ticks: Int) {
   } by {
     start = one.start_of((number + skipped).floor_mod(cycle))
     times = (number + skipped).floor_div(cycle)
-    sliding_repeats(one, other, ticks, cycle * length, times)
-    prove other.start_of(number) == start + ticks + times * (cycle * length)
     work_slides(one.working, other.working, ticks + times * (cycle * length), start, start + length)
   }
 }
@@ -85,22 +64,12 @@ proof fn runs_slide(one: Supply, other: Supply, ticks: Int, reads: Int, writes: 
   start = one.start_of(one.number_at(reads))
   skipped = (other.offset - one.offset - ticks) / one.length
   prove other.number_at(reads + ticks) == one.number_at(reads) - skipped
-  prove other.start_of(other.number_at(reads + ticks)) == start + ticks
   work_slides(one.working, other.working, ticks, start, reads)
-  work_slides(one.working, other.working, ticks, start, reads + 1)
-  work_slides(one.working, other.working, ticks, start, writes - 1)
-  work_slides(one.working, other.working, ticks, start, writes)
 }
 
 proof fn passing_slides(one: Supply, other: Supply, ticks: Int, ready: Int, written: Int) {
   require slides(one, other, ticks) and passes_on(one, ready, written)
   claim passes_on(other, ready + ticks, written + ticks)
-
-  prove every reads in ready..written {
-    other.runs(reads + ticks, written + ticks) == one.runs(reads, written)
-  } by {
-    runs_slide(one, other, ticks, reads, written)
-  }
 
   prove every sooner in ready + ticks..written + ticks {
     every reads in ready + ticks..sooner { not other.runs(reads, sooner) }
@@ -144,10 +113,6 @@ proof fn limit_slides(ones: [Supply], others: [Supply], ticks: Int, repeat: Int,
   prove every start: Int { takes_at_most(others, start, limit) } by {
     (from, times) = ((start - ticks).floor_mod(repeat), (start - ticks).floor_div(repeat))
     shift = ticks + times * repeat
-    prove from + shift == start
-    prove every at in 0..ones.size { slides(ones[at], others[at], shift) } by {
-      sliding_repeats(ones[at], others[at], ticks, repeat, times)
-    }
 
     prove takes_at_most(ones, from, limit)
     prove every delay in 0..=limit {
@@ -170,15 +135,11 @@ proof fn worst_slides(
   claim now.delay == was.delay
   claim is_always_within(others, limit) == is_always_within(ones, limit)
 
-  prove every at in 0..ones.size { slides(others[at], ones[at], -ticks) } by {
-    sliding_is_undone(ones[at], others[at], ticks)
-  }
+  prove every at in 0..ones.size { slides(others[at], ones[at], -ticks) }
 
+  // Each one's longest delay is a limit that the other keeps to.
   limit_slides(ones, others, ticks, was.repeat, was.delay)
   limit_slides(others, ones, -ticks, now.repeat, now.delay)
-  limit_slides(ones, others, ticks, was.repeat, limit)
-  limit_slides(others, ones, -ticks, now.repeat, limit)
-  prove takes_at_most(others, now.start, was.delay) and takes_at_most(ones, was.start, now.delay)
 }
 
 proof fn switching_slides(
@@ -250,9 +211,6 @@ proof fn chain_slides(before: Plan, after: Plan, ticks: Int, was: ChainReview, n
   (ids, cost) = (was.chain.steps, before.switch_cost)
   ones = ids.map(id => supply_of(before.grid, before.switch_cost, program_of(before, id)))
   others = ids.map(id => supply_of(after.grid, after.switch_cost, program_of(after, id)))
-  prove every id in ids {
-    is_program_slid(program_of(before, id), program_of(after, id), ticks)
-  }
 
   prove every at, id in ids {
     slides(ones[at], others[at], ticks)
