@@ -27,7 +27,7 @@ pub fn Trace.of(chain: [Rhythm], start: Int, cycle: Int) -> Trace {
 }
 
 fn runs_between(program: Rhythm, from: Int, to: Int) -> List<Run> {
-  var runs = List<Run>(), run = program.next_run(from)
+  var runs = List<Run>(), run = run_under_way(program, from) else program.next_run(from)
   while run.reads < to {
     if runs.size == max_other_runs { return [] }
     runs.push(run)
@@ -35,6 +35,17 @@ fn runs_between(program: Rhythm, from: Int, to: Int) -> List<Run> {
   }
 
   runs
+}
+
+// A run can cross the end of the cycle, and there's no start-up, so even tick 0 may be in one.
+fn run_under_way(program: Rhythm, moment: Int) -> Run? {
+  for run in program.runs {
+    reads = moment - (moment - run.reads).floor_mod(program.repeat)
+    writes = reads + run.writes - run.reads
+    if writes > moment { return Run { reads, writes } }
+  }
+
+  none
 }
 
 pub data Column { start: Int, delay: Int }

@@ -38,3 +38,10 @@ test "the chart and the journey show the delays that playing the plan finds" (
     expect route.from <= start and route.arrival <= route.to
   }
 }
+
+test "a run across the end of the cycle is drawn at the start of the journey too" {
+  periods = periods_of(List.filled_by(10, tick => tick is 0 | 1 | 8 | 9), 10, 4, 7)
+  hop = Trace.of([Rhythm.of(periods, 10, 7) else panic("it runs from tick 8")], 0, 10).hops[0]
+  expect hop.run == Run { reads: 8, writes: 12 }
+  expect hop.other_runs == [Run { reads: -2, writes: 2 }, Run { reads: 18, writes: 22 }]
+}
