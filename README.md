@@ -94,8 +94,8 @@ the views in site/src/views. These are proved for every plan, given the answers 
 - **Every plan is reviewed.** Each program and each chain gets its verdict, and working those out
   always ends, with no panic or overflow (`Review.of` in review.stet).
 - **Budgets.** A program passes exactly when it gets its full budget, in whole ticks after switching,
-  in every period of every cycle, and is never on two cores at once. Each period's count of ticks is
-  the one that the paint gives (review.stet).
+  in every period before and after its offset, and is never on two cores at once. Each period's count
+  of ticks is the one that the paint gives (review.stet).
 - **Two cores.** A program that's painted on two cores at once is flagged at just those ticks, and
   fails (clashes.stet, review.stet).
 - **Delays.** From the paint, through the chain's steps in their order, the reported start takes just
@@ -104,6 +104,8 @@ the views in site/src/views. These are proved for every plan, given the answers 
 - **Chains.** A chain gets a delay unless it has no steps, one of its programs never gets its budget,
   or it takes too long to line up, and the reason that's given is true. It passes exactly when it gets
   a delay, that's within its limit, and all its programs pass (review.stet).
+- **Sliding.** Moving all the paint and all the offsets round by the same number of ticks, either way,
+  changes no program's verdict, no chain's verdict and no longest delay (sliding.stet).
 - **Windows.** They cover just what's painted, each is a whole stretch, and no two overlap on a core.
   What they have left after switching is just the ticks that decide the budgets (windows.stet).
 - **The table.** It has a row for each window, with that window's ticks and its program's name and
@@ -115,12 +117,18 @@ the views in site/src/views. These are proved for every plan, given the answers 
   and no others. No stroke changes anything but paint (strokes.stet). Resizing keeps all the paint
   that still fits (grid.stet). Whatever is painted or chained is one of the plan's programs, and no
   two programs, or two chains, have exactly the same name (plan.stet).
+- **Placing and editing.** Placing is refused exactly when one of its three reasons holds, with the
+  lowest tick that's in the way and its owner, and then nothing changes. Otherwise it frees just the
+  edited window, with its repeats if they're asked for, and paints just the new one and its copies.
+  Remove frees just those. Neither takes a tick from another program, or changes an offset or anything
+  else but paint (placing.stet). The suggested length, whether the box starts ticked, and that the form
+  passes on what was entered are only tested.
 - **Removing a program.** It goes, with its paint, exactly when it's in no chain, and nothing else
   changes (plan.stet). Every chain keeps its steps, its delay and its verdict (proofs/review.stet).
   Which chains a refusal names is only tested.
 - **Limits.** The least and the greatest that are given for each kind of number are just those that a
-  plan allows (entries.stet). That each field gives its own kind's, and how its text is read, are only
-  tested.
+  plan allows, and for a start or a length, those that fit the cycle (entries.stet). That each field
+  gives its own kind's, with the right period or cycle, and how its text is read, are only tested.
 - **Paint the missing ticks.** If it finds a way, that gives the whole budget, uses only idle ticks and
   makes no new clash (topping_up.stet).
 
@@ -130,24 +138,25 @@ the review to be that of the same plan, and that the page passes it is only test
 These are checked as the page runs:
 
 - A plan that's read from a file or from the browser is refused if, once its namesakes have numbers,
-  it breaks a limit or one of the plan's claims.
+  it breaks a limit or one of the plan's claims, or has an offset that isn't less than its period.
 - Every change to a program or a chain is refused if its name counts as the same as another's.
 
 These are only tested:
 
 - That the proofs' definitions mean what's said above. A separate player runs random plans a tick at a
-  time, with up to 1,000 ticks, 8 cores, 12 programs and 8 steps, and has to find the same budgets,
-  delays and verdicts. It also plays the largest plan, and both sides of the 20,000 ticks.
+  time, with up to 1,000 ticks, 8 cores, 12 programs, 8 steps and any offsets, and has to find the same
+  budgets, delays and verdicts. It also plays the largest plan, and both sides of the 20,000 ticks.
+  Placing and editing are compared with a tick-by-tick model too.
 - The text of the CSV, and its milliseconds. Random plans' files are read back, and have to give the
   same paint and the same ticks in each period, and to say that the plan passes just when its list of
   problems is empty.
 - Where a moved window lands, the figures behind the chart and the journey, whether painting the
   missing ticks finds a way, which names count as the same, and that numbering them changes nothing
   else.
-- All that's drawn, worded and saved, and the gestures, Undo, when New and Open ask, and two tabs at
-  once. Page tests read back the figures and the positions of the bars, and try each way to change a
-  plan in a tab that has missed a save. They've only been run in Chromium and in Stet's simulated
-  browser.
+- All that's drawn, worded and saved, and the gestures, the form, Undo, when New and Open ask, and two
+  tabs at once. Page tests read back the figures and the positions of the bars, and try each way to
+  change a plan in a tab that has missed a save. They've only been run in Chromium and in Stet's
+  simulated browser. Colors, such as a clash's, have only been looked at.
 
 ## Stet's parts
 
@@ -155,6 +164,7 @@ The page uses the look, data_table, sortable, undo, uploads, icons, dialog, toas
 tooltips and shortcuts. It leaves these:
 
 - **zoomable** scales both ways and pans by dragging. Here only time should stretch, and a drag paints.
-- **combobox's MultiSelect** picks a set, but a chain has an order and may visit a program twice.
+- **combobox's MultiSelect** picks a set, but a chain has an order and may visit a program twice. The
+  form's 12 programs and 8 cores need no search, so they're in plain selects.
 - **panes** fill the window, but this page scrolls as one sheet.
 - **data_table** isn't used for the programs, which are a short form whose fields are always open.

@@ -14,7 +14,7 @@ test "painting the missing ticks doesn't erase what another tab saved while this
   expect tab.value("Title") == "Mark II"
 }
 
-// Every way that the page has to change the plan.
+// Every way that the page has to change the plan, but for the form's, which have their own tests.
 type Control =
   | title
   | cycle
