@@ -95,3 +95,9 @@ test "on a wide screen, the lanes' headings show a name of 20 letters whole" {
   enter(tab, "Name of Health", "W".repeat(40))
   expect tab.overflows_horizontally(css(".periods .heading > span"))
 }
+
+test "the top bar keeps to one row wherever it stays on the screen" {
+  tab = open_tab("/")
+  tab.resize(992, 740)
+  expect tab.bounding_box(css(".top-bar")).height < 60.0
+}

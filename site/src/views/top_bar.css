@@ -32,6 +32,11 @@ input { flex: 1 1 6rem; width: 0; max-width: 22rem; border-color: #ffffff24; bac
 
 @media screen and (width >= 62rem) {
   .top-bar { position: sticky; top: 0; z-index: 5 }
+  h1 { width: 19.5rem }
+}
+
+/* Where there's room, the title lines up with the timetable. */
+@media screen and (width >= 80rem) {
   h1 { width: 23rem }
 }
 

@@ -3,7 +3,7 @@ section :global(td) { height: auto; padding-block: 0.35rem }
 section :global(:is(th, td)) { padding-inline: 0.4rem }
 
 /* Edit stays in reach when the table has to scroll sideways. */
-section :global(tbody td:last-child) {
+section :global(tr > :last-child) {
   position: sticky;
   right: 0;
   background: var(--row-background, var(--background));
