@@ -11,7 +11,7 @@ it's a sketching aid and not a certification tool.
 
 ## Using it
 
-1. Add programs, each with a period, a budget and an offset in ticks.
+1. Add programs, each with a period, a budget and an offset, in ticks or as a time such as 12.5 ms.
 2. Pick one, and drag along a core. **Erase** frees ticks, and **Move** slides a whole window, over
    whatever is there. The arrows and Space paint too, and `?` lists the other keys. To go by number,
    use **Place windows**, or **Edit** in a row of the Windows table.
@@ -36,6 +36,10 @@ windows never changes an offset.
 A refusal keeps the form open with its entries. Once the plan has changed under an open form, as by
 another tab, Place and Remove change nothing and say so, and the form has to be opened again.
 
+A period's figure is shown whole, or not at all if its piece is too narrow, and zooming in makes room.
+On a phone, the Windows table shows the core, the program, the start and Edit without scrolling
+sideways, and a long name takes more lines.
+
 No two programs may have one name, and nor may two chains, though a chain may have a program's. Case
 and outer spaces are ignored, a run of spaces counts as one, and a zero-width space (U+200B) as nothing.
 A tab or a no-break space is a space too. Other look-alike letters stay different, such as a Latin "a"
@@ -44,8 +48,17 @@ and a Cyrillic "а". In a plan from a file or from the browser, each later names
 what was renamed.
 
 A field that refuses an entry goes back to its value, and a notice says what it takes: a whole number
-between two limits, or 1 to 40 letters. Nothing is rounded. A number may have commas, as in 100,000,
-unless the comma is the decimal mark of the browser's language.
+between two limits, or 1 to 40 letters. A bare number is never rounded. It may have commas, as in
+100,000, unless the comma is the decimal mark of the browser's language.
+
+Every field that takes ticks also takes a **time**, and "Cores" and "Tick, in µs" don't. A time is
+digits, perhaps a point and one to three more, and then "ms" in either case, with or without spaces
+before it. It never has a sign or a comma, in any language. It becomes the nearest whole number of
+ticks, with a half going up, and is then treated as those ticks would be. So at 500 µs, 0.2 ms is an
+offset of 0, and is refused as a budget. If a time that's accepted wasn't exact, a notice says what it
+became, even if the field already had those ticks. The form keeps a time as it was typed, and tells of
+both its times in one notice once it has placed. The plan keeps only ticks, so changing the tick's
+length converts nothing.
 
 **New** and **Open** ask before they replace a plan, and can save it first. They don't ask if it's one
 of the three that New offers, the one that this tab last saved or opened since the page was loaded, or
