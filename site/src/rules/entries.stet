@@ -3,7 +3,9 @@ import unicode
 import ./grid { CoreCount, Cycle, Tick, max_cores, max_cycle }
 import ./periods { Budget, Offset, PeriodLength }
 import ./plan { Limit, Microseconds }
+import ./times { Micros, nearest_ticks, read_micros }
 import ./windows { SwitchCost }
+import ./words
 
 pub type Quantity =
   | cycle
@@ -31,12 +33,12 @@ table terms(quantity: Quantity) -> (Str, Int, Int) {
   :length(cycle)  => ("Length", 1, cycle)
 }
 
-pub fn Quantity.advice(self) -> Text {
+fn Quantity.range(self) -> Text {
   (label, least, greatest) = terms(self)
-  "“{label}” takes a whole number from {least} to {greatest}."
+  "“{label}” takes a whole number from {least} to {greatest}"
 }
 
-pub fn Quantity.allows(self, number: Int) -> Bool {
+fn Quantity.allows(self, number: Int) -> Bool {
   // The limits that a person is told are just those of the plan.
   claim result == match self {
     :cycle => Cycle.of(number) is not none
@@ -55,18 +57,93 @@ pub fn Quantity.allows(self, number: Int) -> Bool {
   least <= number <= greatest
 }
 
-// Its digits may be those of any script. Someone who writes one and a half as 1,5 may not mean
-// thousands by a comma, so theirs isn't read.
-pub fn whole_number(typed: Str, has_decimal_comma: Bool) -> Int? {
+fn Quantity.is_in_ticks(self) -> Bool { self is not (:tick_length | :cores) }
+
+// `rounding` is what to say of a time that wasn't exact, once its ticks have been put to use.
+pub data Entry { number: Int, rounding: Text? = none }
+pub data Refused { reason: Text }
+
+pub fn Quantity.read(
+  self,
+  typed: Str,
+  tick_length: Microseconds,
+  has_decimal_comma: Bool,
+) -> Entry {
+  claim if succeeds { @allows(result.number) }
+
+  plain = in_plain_digits(typed)
+  if not has_unit(plain) { return @of_number(whole_number(typed, has_decimal_comma)) }
+  if not @is_in_ticks() { fail Refused { reason: "{@range()}, and not a time." } }
+  micros = read_micros(plain) catch flaw {
+    fail Refused { reason: "{flaw.reason} {@range()}, or a time written like 12.5 ms." }
+  }
+
+  @of_time(micros, tick_length, unicode.trim(typed))
+}
+
+fn Quantity.of_number(self, number: Int?) -> Entry {
+  claim succeeds == (number is some(whole) and @allows(whole))
+  claim if succeeds { result.number == number and result.rounding is none }
+
+  if number is some(whole) and @allows(whole) { return Entry { number: whole } }
+  fail Refused { reason: "{@range()}." }
+}
+
+fn Quantity.of_time(self, micros: Micros, tick_length: Microseconds, typed: Str) -> Entry {
+  claim succeeds == @allows(nearest_ticks(micros, tick_length))
+  claim if succeeds { result.number == nearest_ticks(micros, tick_length) }
+
+  // One that's exactly some ticks is taken just as they would be.
+  claim every count: Int {
+    if count * tick_length == micros {
+      succeeds == @allows(count) and (fails or result == Entry { number: count })
+    }
+  }
+
+  // No time is changed without a word, and there's no word about one that isn't.
+  claim if succeeds {
+    (result.rounding is none) == (result.number * tick_length == micros)
+  }
+
+  number = nearest_ticks(micros, tick_length)
+  (ticks, is_exact) = (words.ticks(number), micros % tick_length == 0)
+  if not @allows(number) {
+    fail Refused {
+      reason: "{typed} {if is_exact { "is" } else { "rounds to" }} {ticks}. {@range()}.",
+    }
+  }
+
+  if is_exact { return Entry { number } }
+  (label, _, _) = terms(self)
+  became = "{ticks}, which is {words.milliseconds(number, tick_length)} ms"
+  Entry { number, rounding: "{label}: {typed} became {became}." }
+}
+
+// Digits may be those of any script.
+fn in_plain_digits(typed: Str) -> Text {
   var plain = ""
   for letter in unicode.trim(typed).chars {
     if unicode.digit_value(letter) is some(digit) {
       plain.add("{digit}")
+    } else if letter.is_space() {
+      plain.add(" ")
     } else if not is_direction_mark(letter) {
       plain.push_char(letter)
     }
   }
 
+  plain
+}
+
+// Whether it was meant as a time, even one such as "2 s" that can't be taken.
+fn has_unit(plain: Str) -> Bool {
+  plain.equals_no_case_ascii("ms")
+    or (plain.chars.any(letter => letter.is_digit()) and plain.chars.any(unicode.is_letter))
+}
+
+// Someone who writes one and a half as 1,5 may not mean thousands by a comma, so theirs isn't read.
+fn whole_number(typed: Str, has_decimal_comma: Bool) -> Int? {
+  plain = in_plain_digits(typed)
   if plain.has(',') and (has_decimal_comma or not is_grouped(plain)) { return none }
   plain.replace(",", "").to_int()
 }

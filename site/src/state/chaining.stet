@@ -21,7 +21,7 @@ pub fn add() {
   Window.focus("chain-name")
 }
 
-pub fn change(make_change: fn(edit Chain)) {
+pub fn change(make_change: fn(edit Chain)) -> ignorable Bool {
   document.change(it => {
     var chain = copy it.chains[@opened]
     make_change(edit chain)

@@ -8,13 +8,15 @@ import ../rules/topping_up { topped_up }
 import ./document
 import ./painting
 
-pub fn resize(cycle: Cycle, core_count: CoreCount) {
+pub fn resize(cycle: Cycle, core_count: CoreCount) -> Bool {
   before = document.saved.grid.painted_ticks()
-  if not document.change(it => it.resize(cycle, core_count)) { return }
+  if not document.change(it => it.resize(cycle, core_count)) { return false }
   lost = before - document.saved.grid.painted_ticks()
   if lost > 0 {
     toasts.show("That cut off {lost.with_noun("painted tick", "painted ticks")}. You can undo it.")
   }
+
+  true
 }
 
 pub fn add_program() {
@@ -36,7 +38,7 @@ pub fn rename_program(program: Program, name: Name) {
   }
 }
 
-pub fn set_period(program: Program, period: PeriodLength) {
+pub fn set_period(program: Program, period: PeriodLength) -> Bool {
   if program.offset < period {
     document.change(it => it.put_program(Program { ..program, period }))
   } else {
@@ -45,6 +47,8 @@ pub fn set_period(program: Program, period: PeriodLength) {
       kind: :warning,
       duration: 10s,
     )
+
+    false
   }
 }
 

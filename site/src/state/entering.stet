@@ -2,19 +2,26 @@
 // Name would refuse the text by itself, but only with "This isn't valid.", so they're given Text.
 import browser
 import widgets/toasts
-import ../rules/entries { Quantity, whole_number }
-import ../rules/plan { Name, max_letters }
+import ../rules/entries { Entry, Quantity }
+import ../rules/plan { Microseconds, Name, max_letters }
+import ./document
 
-pub fn number(typed: Str, quantity: Quantity, accept: fn(Int)) {
-  match read_number(typed, quantity) {
-    some(entered) => accept(entered)
-    none => refuse(quantity.advice())
+// `accept` returns false if it refuses the number, and then it says why.
+pub fn number(typed: Str, quantity: Quantity, accept: fn(Int) -> Bool) {
+  entry = read(typed, quantity, document.saved.tick_length) catch refused {
+    return refuse(refused.reason)
   }
+
+  if accept(entry.number) { tell_rounding([entry]) }
 }
 
-pub fn read_number(typed: Str, quantity: Quantity) -> Int? {
-  entered = try whole_number(typed, typed.has(',') and is_comma_decimal())
-  if quantity.allows(entered) { entered } else { none }
+pub fn read(typed: Str, quantity: Quantity, tick_length: Microseconds) -> Entry {
+  quantity.read(typed, tick_length, typed.has(',') and is_comma_decimal())
+}
+
+pub fn tell_rounding(accepted: [Entry]) {
+  roundings = accepted.filter_map(entry => entry.rounding)
+  if not roundings.is_empty() { toasts.show(roundings.join(" "), duration: 10s) }
 }
 
 pub fn name(typed: Str, accept: fn(Name), noun: Str = "name") {

@@ -1,5 +1,7 @@
-import test_tabs { BrowserTab, css, open_blank_tab, open_tab }
-import ../views/driving { enter, notices }
+import json
+import test_tabs { BrowserTab, css, open_blank_tab, open_tab, role }
+import ../rules/examples
+import ../views/driving { delays, enter, notices, periods, problems, tried }
 
 with test_tabs
 
@@ -69,4 +71,140 @@ test "a comma is between thousands, unless it's the reader's decimal mark" {
   enter(tab, "Limit, in ticks", "62,500")
   tab.reload()
   expect tab.value("Limit, in ticks") == limit
+}
+
+test "an exact time gives the same plan as its ticks, as one Undo" {
+  set_time_limit(120s)
+  field = each(NumberField.all.filter(it => it is not (:tick_length | :cores))).label
+  (tab, other) = (open_tab("/"), open_tab("/", browser: "other"))
+  before = tab.value(field)
+  enter(tab, field, "24.5 ms")
+  enter(other, field, "49")
+  expect tab.value(field) == "49" and notices(tab) == notices(other)
+  expect tab.stored(:unsent, "plan") is some(plan) and other.stored(:unsent, "plan") == plan
+  tab.click("Undo")
+  expect tab.value(field) == before and tab.is_disabled("Undo")
+}
+
+test "a budget in milliseconds shows as ticks, and the keys undo it" {
+  tab = open_tab("/")
+  tab.click(role(:tab, "Altitude to screen"))
+  enter(tab, "Budget of Displays", "3 ms")
+  expect tab.value("Budget of Displays") == "6" and notices(tab) == []
+  expect tried(tab) == "A change in tick 21 reaches the output after 62 ticks."
+  expect tab.is_visible("All checks pass")
+  tab.press("ctrl+z")
+  tab.press("tab")
+  expect tab.value("Budget of Displays") == "8" and tab.is_disabled("Undo")
+}
+
+test "a period in milliseconds has to be more than the offset, and is then not said to be rounded" {
+  tab = open_tab("/")
+  enter(tab, "Period of Servos", "12.5ms")
+  expect tab.value("Period of Servos") == "25"
+  expect tried(tab) == "A change in tick 1 of cycle 2 reaches the output after 56 ticks."
+  enter(tab, "Offset of Servos", "7 MS")
+  expect tab.value("Offset of Servos") == "14"
+  expect tried(tab) == "A change in tick 1 reaches the output after 56 ticks."
+  enter(tab, "Period of Servos", each("7 ms", "7.2 ms"))
+  expect tab.value("Period of Servos") == "25"
+  expect notices(tab)
+    == ["The period of Servos has to be more than its offset, which is 14. Lower the offset first."]
+}
+
+test "a time that isn't exact goes to the nearest tick, and a half goes up" {
+  tab = open_tab("/")
+  enter(tab, "Budget of Servos", "1.9 ms")
+  expect tab.value("Budget of Servos") == "4" and delays(tab)[0] == "37 / 40"
+  enter(tab, "Budget of Servos", "2.25 ms")
+  expect tab.value("Budget of Servos") == "5" and periods(tab, 2) == "Servos 4 / 5 4 / 5 4 / 5"
+  expect notices(tab) == [
+    "Budget: 1.9 ms became 4 ticks, which is 2 ms.",
+    "Budget: 2.25 ms became 5 ticks, which is 2.5 ms.",
+  ]
+}
+
+test "a limit in milliseconds judges its chain as its ticks would" {
+  tab = open_tab("/")
+  tab.click(role(:tab, "Altitude to screen"))
+  enter(tab, "Limit, in ticks", "42 ms")
+  expect tab.value("Limit, in ticks") == "84" and notices(tab) == []
+  expect problems(tab)[1]
+    == "Altitude to screen is within its limit, but relies on Displays, which fails."
+  enter(tab, "Limit, in ticks", "41.6 ms")
+  expect tab.value("Limit, in ticks") == "83"
+  expect notices(tab) == ["Limit, in ticks: 41.6 ms became 83 ticks, which is 41.5 ms."]
+  expect problems(tab)[1] == "Altitude to screen can take 84 ticks, which is 1 over its limit."
+}
+
+test "a time that rounds to what the field has is told, and leaves nothing to undo" {
+  tab = open_tab("/")
+  tab.type("Budget of Servos", "1.6 ms")
+  tab.press(each("enter", "tab"))
+  expect tab.value("Budget of Servos") == "3" and tab.is_disabled("Undo")
+  expect notices(tab) == ["Budget: 1.6 ms became 3 ticks, which is 1.5 ms."]
+}
+
+test "a rounded cycle also says what it cuts off" {
+  tab = open_tab("/")
+  enter(tab, "Ticks in a cycle", "27.4 ms")
+  expect notices(tab) == [
+    "That cut off 6 painted ticks. You can undo it.",
+    "Ticks in a cycle: 27.4 ms became 55 ticks, which is 27.5 ms.",
+  ]
+}
+
+test "a time that can't be taken is told why, in any language, and changes nothing" {
+  set_time_limit(120s)
+  tab = open_blank_tab()
+  tab.set_language(each("en-US", "de"))
+  tab.visit("/")
+  range = "“Budget” takes a whole number from 1 to 1000"
+  advice = "{range}, or a time written like 12.5 ms."
+  refusals: List<(Text, Text)> = [
+    ("0 ms", "0 ms is 0 ticks. {range}."),
+    ("600 ms", "600 ms is 1,200 ticks. {range}."),
+    ("1,5 ms", "A time can't have a comma. {advice}"),
+    ("1,000 ms", "A time can't have a comma. {advice}"),
+    ("1.5000 ms", "A time can have one to three digits after its point. {advice}"),
+    ("-1 ms", "A time can't have a sign. {advice}"),
+    ("+1 ms", "A time can't have a sign. {advice}"),
+    ("ms", "A time has to be in digits, with one before any point. {advice}"),
+    ("2 s", "A time has to end in ms. {advice}"),
+    ("1.5", "{range}."),
+  ]
+  for (text, reason) in refusals {
+    enter(tab, "Budget of Servos", text)
+    expect notices(tab).last() == reason and tab.value("Budget of Servos") == "3"
+  }
+
+  expect tab.is_disabled("Undo") and tab.stored(:unsent, "plan") is none
+}
+
+test "the cores and the tick's length take no times" {
+  field = each("Cores", "Tick, in µs")
+  expect_refused(open_tab("/"), field, ["1 ms"], ", and not a time.")
+}
+
+test "a time goes by the tick's length when it's typed, and isn't converted later" {
+  tab = open_tab("/")
+  enter(tab, "Tick, in µs", "100")
+  fields: List<Text> = ["Budget of Servos", "Ticks to switch", "Ticks in a cycle"]
+  for at, time in ["0.7 ms", "0.3 ms", "12 ms"] { enter(tab, fields[at], time) }
+  expect fields.map(field => tab.value(field)) == ["7", "3", "120"] and notices(tab) == []
+  enter(tab, "Tick, in µs", "500")
+  expect fields.map(field => tab.value(field)) == ["7", "3", "120"]
+}
+
+test "a tab that missed a new tick length takes no time, and tells of no rounding" {
+  set_time_limit(120s)
+  field = each(NumberField.all.filter(it => it is not (:tick_length | :cores))).label
+  var theirs = examples.fly_by_wire()
+  theirs.tick_length = 100
+  tab = open_tab("/")
+  tab.store(:unsent, "plan", json.encode(theirs), is_heard: false)
+  enter(tab, field, "1.9 ms")
+  expect tab.stored(:unsent, "plan") == json.encode(theirs)
+  expect notices(tab)
+    == ["Another tab had changed this plan, so your change wasn't made. Here's the latest."]
 }

@@ -1,8 +1,8 @@
 // The form that places, edits and removes windows by number.
-import ../rules/entries { Quantity }
+import ../rules/entries { Entry, Quantity }
 import ../rules/grid { ProgramId, Span }
 import ../rules/placing { Placement, Refusal, free, is_in_every_period }
-import ../rules/plan { Plan }
+import ../rules/plan { Microseconds, Plan }
 import ../rules/strokes { Cell, window_at }
 import ../rules/windows { Window }
 import ../rules/words
@@ -57,22 +57,22 @@ pub fn close() { @opened = none }
 
 pub fn place(entered: Entries) {
   form = current() else return
-  cycle = form.plan.grid.cycle
-  (start, length) = (
-    read_number(entered.start, :start(cycle)),
-    read_number(form.length_of(entered), :length(cycle)),
-  )
+  (cycle, tick_length) = (form.plan.grid.cycle, form.plan.tick_length)
+  (some(start), some(length)) = (
+    read(entered.start, :start(cycle), tick_length),
+    read(form.length_of(entered), :length(cycle), tick_length),
+  ) else return
   placement = Placement {
     program: entered.program,
     core: entered.core,
-    span: Span { start: start else return, length: length else return },
+    span: Span { start: start.number, length: length.number },
     in_every_period: entered.in_every_period,
   }
 
   var changed = copy form.plan
   match placement.apply(edit changed, replaced: form.edited) {
     some(refusal) => @refusals.push(reason(refusal, placement, form.plan))
-    none => finish(changed)
+    none => if finish(changed) { entering.tell_rounding([start, length]) }
   }
 }
 
@@ -95,10 +95,11 @@ fn current() -> Form? {
   none
 }
 
-fn read_number(typed: Str, quantity: Quantity) -> Int? {
-  number = entering.read_number(typed, quantity)
-  if number is none { @refusals.push(quantity.advice()) }
-  number
+fn read(typed: Str, quantity: Quantity, tick_length: Microseconds) -> Entry? {
+  entering.read(typed, quantity, tick_length) catch refused {
+    @refusals.push(refused.reason)
+    return none
+  }
 }
 
 fn reason(refusal: Refusal, placement: Placement, source: Plan) -> Text {
@@ -111,6 +112,8 @@ fn reason(refusal: Refusal, placement: Placement, source: Plan) -> Text {
   }
 }
 
-fn finish(changed: Plan) {
-  if document.change(it => it = copy changed) { close() }
+fn finish(changed: Plan) -> ignorable Bool {
+  if not document.change(it => it = copy changed) { return false }
+  close()
+  true
 }

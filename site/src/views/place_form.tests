@@ -1,7 +1,7 @@
 import json
 import test_tabs { BrowserTab, css, open_tab, role }
 import ../rules/examples
-import ./driving { delays, enter, idle, problems, tried }
+import ./driving { delays, enter, idle, notices, problems, tried }
 
 with test_tabs
 
@@ -117,6 +117,37 @@ test "a bad number is told its range, and a length over the period is refused" {
 
   tab.click("Cancel")
   expect tab.is_disabled("Undo")
+}
+
+test "a start and a length may be times, and one notice tells of both" {
+  tab = open_tab("/")
+  fill(tab, "Displays", 2, "29.8 ms", "1.1 ms")
+  tab.click("Place")
+  expect refusals(tab) == ["29.8 ms rounds to 60 ticks. “Start” takes a whole number from 0 to 59."]
+  expect entries(tab) == ("29.8 ms", "1.1 ms", false) and notices(tab) == []
+  enter(tab, "Start", "26.4 ms")
+  expect notices(tab) == [
+    "Start: 26.4 ms became 53 ticks, which is 26.5 ms. Length: 1.1 ms became 2 ticks, which is 1 ms.",
+  ]
+  expect windows(tab, 4) == ["16+9", "46+9"] and tab.is_visible("All checks pass")
+  tab.click("Undo")
+  expect windows(tab, 4) == ["16+9", "46+7"] and tab.is_disabled("Undo")
+}
+
+test "the form tells of no rounding if it's refused, or if its times are exact" {
+  tab = open_tab("/")
+  enter(tab, "Tick, in µs", "100")
+  fill(tab, "Servos", 1, "1,8 ms", "0,2 ms")
+  tab.click("Place")
+  expect refusals(tab) == [
+    "A time can't have a comma. “Start” takes a whole number from 0 to 59, or a time written like 12.5 ms.",
+    "A time can't have a comma. “Length” takes a whole number from 1 to 60, or a time written like 12.5 ms.",
+  ]
+  tab.type("Start", "1.8 ms")
+  enter(tab, "Length", "0.25 ms")
+  expect refusals(tab) == ["Nothing was placed, since Air data has tick 20 of core 1."]
+  enter(tab, "Length", "0.2 ms")
+  expect windows(tab, 2) == ["13+7", "33+5", "53+5"] and notices(tab) == []
 }
 
 test "the suggested length follows the program, up to the cycle, until one is typed" {

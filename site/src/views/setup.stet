@@ -122,4 +122,4 @@ view ProgramFields(program: Program) {
   </div>
 }
 
-fn put(program: Program) { document.change(it => it.put_program(program)) }
+fn put(program: Program) -> Bool { document.change(it => it.put_program(program)) }
