@@ -16,6 +16,9 @@ table NumberField | label: Str         | least: Int | greatest: Int {
   limit           | "Limit, in ticks"  | 1          | 100_000
 }
 
+const tick_fields: List<Text> =
+  NumberField.all.filter(it => it is not (:tick_length | :cores)).map(it => "{it.label}")
+
 const name_fields: List<Text> = ["Title", "Name of Health", "Chain name"]
 
 test "the tests here try every field that can be typed in" {
@@ -75,7 +78,7 @@ test "a comma is between thousands, unless it's the reader's decimal mark" {
 
 test "an exact time gives the same plan as its ticks, as one Undo" {
   set_time_limit(120s)
-  field = each(NumberField.all.filter(it => it is not (:tick_length | :cores))).label
+  field = each(tick_fields)
   (tab, other) = (open_tab("/"), open_tab("/", browser: "other"))
   before = tab.value(field)
   enter(tab, field, "24.5 ms")
@@ -198,7 +201,7 @@ test "a time goes by the tick's length when it's typed, and isn't converted late
 
 test "a tab that missed a new tick length takes no time, and tells of no rounding" {
   set_time_limit(120s)
-  field = each(NumberField.all.filter(it => it is not (:tick_length | :cores))).label
+  field = each(tick_fields)
   var theirs = examples.fly_by_wire()
   theirs.tick_length = 100
   tab = open_tab("/")
@@ -207,4 +210,20 @@ test "a tab that missed a new tick length takes no time, and tells of no roundin
   expect tab.stored(:unsent, "plan") == json.encode(theirs)
   expect notices(tab)
     == ["Another tab had changed this plan, so your change wasn't made. Here's the latest."]
+}
+
+test "a phone's keyboard has letters for just the fields that take a time" {
+  tab = open_tab("/")
+  expect tab.attribute("Cores", "inputmode") == "numeric"
+  expect tab.attribute("Tick, in µs", "inputmode") == "numeric"
+  for field in tick_fields { expect tab.attribute(field, "inputmode") is none }
+  tab.click("Place windows")
+  for field in ["Start", "Length"] { expect tab.attribute(field, "inputmode") is none }
+}
+
+test "the hint and the help say that a time can be typed" {
+  tab = open_tab("/")
+  expect tab.is_visible("Type ticks, or a time such as 12.5 ms")
+  tab.click("How it counts")
+  expect tab.has_text(role(:dialog), "also takes a time, such as 12.5 ms")
 }

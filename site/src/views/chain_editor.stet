@@ -21,7 +21,7 @@ pub view ChainEditor(chain: Chain) {
     <label class="limit">
       "Limit, in ticks"
       <input
-        inputmode="numeric"
+        autocorrect="off"
         value="{chain.limit}"
         on.change={entering.number(value, :limit, limit => chaining.change(it => it.limit = limit))}
       />

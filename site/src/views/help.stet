@@ -24,6 +24,12 @@ pub view Help() {
 
 view Assumptions() {
   <p>
+    <strong>"Milliseconds. "</strong>
+    "Any field that takes ticks also takes a time, such as 12.5 ms, with up to three decimals. It "
+    "becomes the nearest whole number of ticks, and a half goes up. The plan keeps only the ticks, "
+    "so changing the tick's length converts nothing."
+  </p>
+  <p>
     <strong>"Switching. "</strong>
     "Each window loses its first ticks to the switch, even after an idle gap. A window that "
     "crosses the end of the cycle pays once, and a program with a core to itself never pays."

@@ -30,11 +30,11 @@ pub view PlaceForm(opened: Form) {
             }
           </select>
         </label>
-        <label>"Start" <input inputmode="numeric" value={edit @entries.start}/></label>
+        <label>"Start" <input autocorrect="off" value={edit @entries.start}/></label>
         <label>
           "Length"
           <input
-            inputmode="numeric"
+            autocorrect="off"
             value={opened.length_of(@entries)}
             on.input={@entries.length = copy value}
           />

@@ -11,3 +11,15 @@
 }
 
 input { width: 100%; min-width: 0; padding-inline: 0.4rem }
+
+/* A time is longer than its ticks, so while one is typed, its field grows over the one before. */
+@supports (field-sizing: content) {
+  .program input + input:focus {
+    field-sizing: content;
+    justify-self: end;
+    width: auto;
+    min-width: 100%;
+    max-width: 6rem;
+    background: var(--card);
+  }
+}

@@ -14,7 +14,7 @@ pub view Computer() {
       <label>
         "Ticks in a cycle"
         <input
-          inputmode="numeric"
+          autocorrect="off"
           value="{@grid.cycle}"
           on.change={entering.number(
             value,
@@ -46,7 +46,7 @@ pub view Computer() {
       <label>
         "Ticks to switch"
         <input
-          inputmode="numeric"
+          autocorrect="off"
           value="{document.saved.switch_cost}"
           on.change={entering.number(
             value,
@@ -61,7 +61,9 @@ pub view Computer() {
 
 pub view Programs() {
   <section class="panel" tabindex="-1">
-    <header><h2>"Programs"</h2><p class="hint end">"Times are in ticks"</p></header>
+    <header>
+      <h2>"Programs"</h2><p class="hint end">"Type ticks, or a time such as 12.5 ms"</p>
+    </header>
     if document.saved.programs.is_empty() {
       <p class="hint">"Add a program, and say how many ticks it needs in each of its periods."</p>
     } else {
@@ -92,19 +94,19 @@ view ProgramFields(program: Program) {
       on.change={entering.name(value, name => editing.rename_program(program, name))}
     />
     <input
-      inputmode="numeric"
+      autocorrect="off"
       aria-label="Period of {program.name}"
       value="{program.period}"
       on.change={entering.number(value, :period, period => editing.set_period(program, period))}
     />
     <input
-      inputmode="numeric"
+      autocorrect="off"
       aria-label="Budget of {program.name}"
       value="{program.budget}"
       on.change={entering.number(value, :budget, budget => put(Program { ..program, budget }))}
     />
     <input
-      inputmode="numeric"
+      autocorrect="off"
       aria-label="Offset of {program.name}"
       value="{program.offset}"
       on.change={entering.number(value, :offset(program.period), offset => put(Program {

@@ -165,3 +165,12 @@ test "an offset has to be less than its period, whichever of them is changed" {
   enter(tab, "Period of Servos", "14")
   expect tab.value("Period of Servos") == "14" and tab.value("Offset of Servos") == "13"
 }
+
+test "a time is all in view while it's typed, and moves no other control" {
+  tab = open_tab("/")
+  tab.resize(360, 740)
+  before = ["Period of Servos", "Remove Servos"].map(target => tab.bounding_box(target).x)
+  tab.type("Budget of Servos", "112.125 ms")
+  expect tab.bounding_box("Budget of Servos").width > 75.0
+  expect ["Period of Servos", "Remove Servos"].map(target => tab.bounding_box(target).x) == before
+}
