@@ -1,5 +1,5 @@
-import test_tabs { css, open_tab }
-import ./driving { drag, extents }
+import test_tabs { BrowserTab, css, open_tab }
+import ./driving { drag, enter, extents }
 
 with test_tabs
 
@@ -37,4 +37,45 @@ test "paint lands on the right ticks when the board is zoomed in and scrolled" {
   tab.press_in(css("#easel"), "end")
   drag(tab, 2, 54, 55)
   expect extents(tab, "#core-2", "[data-program='0']") == [(54, 56)]
+}
+
+// How much of each period's figure is inside its piece, which hides the rest.
+fn figures_shown(tab: BrowserTab) -> List<Text> {
+  (pieces, figures) = (tab.bounding_boxes(css(".period")), tab.bounding_boxes(css(".figure")))
+  List.filled_by(pieces.size, at => {
+    (piece, figure) = (pieces[at], figures[at])
+    is_inside = piece.x <= figure.x
+      and figure.x + figure.width <= piece.x + piece.width
+      and piece.y <= figure.y
+      and figure.y + figure.height <= piece.y + piece.height
+    if is_inside { "all" } else if figure.overlaps(piece) { "part" } else { "none" }
+  })
+}
+
+test "a period's figure is shown whole or not at all" {
+  set_time_limit(120s)
+  tab = open_tab("/")
+  tab.resize(1400, 900)
+  for target in ["New", "Empty computer"] { tab.click(target) }
+  enter(tab, "Ticks in a cycle", "1000")
+  enter(tab, "Ticks to switch", "2")
+  tab.click("Add a program")
+  enter(tab, "Budget of Program 1", "200")
+  enter(tab, "Offset of Program 1", "50")
+  tab.click("Place windows")
+  tab.type("Start", "100")
+  enter(tab, "Length", "202")
+  expect tab.texts(css(".period")).last() == "200 / 200" and figures_shown(tab) == ["none", "all"]
+  tab.click("Zoom in")
+  expect figures_shown(tab) == ["all", "all"]
+  tab.click("Zoom out")
+
+  // A short period's figure is bold, and so wider.
+  enter(tab, "Budget of Program 1", each("200", "1000"))
+  for offset in 55..=90 by 5 {
+    enter(tab, "Offset of Program 1", "{offset}")
+    expect not figures_shown(tab).has("part")
+  }
+
+  expect figures_shown(tab) == ["all", "all"]
 }
