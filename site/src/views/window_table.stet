@@ -56,9 +56,11 @@ pub view WindowTable() {
 }
 
 view Owner(row: WindowRow) {
-  <span class="swatch" data-program={row.program_id}></span>
-  " {row.program} "
-  if row.wraps { <span class="badge">"crosses the end"</span> }
+  <div class="owner">
+    <span class="swatch" data-program={row.program_id}></span>
+    " {row.program} "
+    if row.wraps { <span class="badge">"crosses the end"</span> }
+  </div>
 }
 
 view EditButton(row: WindowRow) {

@@ -1,5 +1,7 @@
 import csv
+import json
 import test_tabs { BrowserTab, css, open_tab, role }
+import ../rules/examples
 import ./driving { drag, enter }
 
 with test_tabs
@@ -70,4 +72,20 @@ test "each row of the export ends with its program's period and offset" {
   lines = exported(tab)
   expect lines[3] == "1|Servos|13|5|1|4|no|6.5|2.5|60|500|Passes|Fails|20|13"
   expect lines[4] == "1|Air data|20|5|1|4|no|10|2.5|60|500|Passes|Fails|20|0"
+}
+
+test "a phone shows each row's core, program, start and Edit side by side" {
+  set_time_limit(120s)
+  (width, name) = each((360, "Servos"), (360, "W".repeat(40)), (414, "Flight control actuators"))
+  tab = open_tab("/")
+  tab.store(:unsent, "plan", json.encode(examples.fly_by_wire()).replace("Servos", name))
+  tab.resize(width, 740)
+  expect tab.texts(css("#windows tr:has([data-program='2']) > :nth-child(3)")) == ["13", "33", "53"]
+  cells = tab.bounding_boxes(css("#windows tbody td:is(:nth-child(-n + 3), :last-child)"))
+  expect cells.size == 15 * 4 and not tab.overflows_horizontally(css("#windows .owner"))
+  for row in cells.chunks(4) {
+    (core, start, edit_cell) = (row[0], row[2], row[3])
+    expect core.x >= 0.0 and edit_cell.x + edit_cell.width <= F64(width)
+    expect start.x + start.width <= edit_cell.x
+  }
 }
