@@ -142,6 +142,12 @@ the views in site/src/views. These are proved for every plan, given the answers 
 - **Limits.** The least and the greatest that are given for each kind of number are just those that a
   plan allows, and for a start or a length, those that fit the cycle (entries.stet). That each field
   gives its own kind's, with the right period or cycle, and how its text is read, are only tested.
+- **Times.** A time's digits give its exact microseconds, and those become the nearest ticks, with a
+  half going up (times.stet). It's taken exactly when those ticks are within the limits. One that's
+  exactly some ticks gives the same entry as they do, and only one that isn't has a notice
+  (entries.stet). Which texts count as times, which fields take them and at what tick length, that the
+  notice waits until the change is made, and that a refusal changes nothing and leaves nothing to undo,
+  are only tested.
 - **Paint the missing ticks.** If it finds a way, that gives the whole budget, uses only idle ticks and
   makes no new clash (topping_up.stet).
 
@@ -169,7 +175,8 @@ These are only tested:
 - All that's drawn, worded and saved, and the gestures, the form, Undo, when New and Open ask, and two
   tabs at once. Page tests read back the figures and the positions of the bars, and try each way to
   change a plan in a tab that has missed a save. They've only been run in Chromium and in Stet's
-  simulated browser. Colors, such as a clash's, have only been looked at.
+  simulated browser. Colors, such as a clash's, have only been looked at. A phone is a narrow window
+  there, so the tests see which keyboard a field asks for, and no real one has been tried.
 
 ## Stet's parts
 
