@@ -142,12 +142,12 @@ the views in site/src/views. These are proved for every plan, given the answers 
 - **Limits.** The least and the greatest that are given for each kind of number are just those that a
   plan allows, and for a start or a length, those that fit the cycle (entries.stet). That each field
   gives its own kind's, with the right period or cycle, and how its text is read, are only tested.
-- **Times.** A time's digits give its exact microseconds, and those become the nearest ticks, with a
-  half going up (times.stet). It's taken exactly when those ticks are within the limits. One that's
-  exactly some ticks gives the same entry as they do, and only one that isn't has a notice
-  (entries.stet). Which texts count as times, which fields take them and at what tick length, that the
-  notice waits until the change is made, and that a refusal changes nothing and leaves nothing to undo,
-  are only tested.
+- **Times.** The digits before and after a time's point give its exact microseconds, and those become
+  the nearest ticks, with a half going up (times.stet). They're passed on exactly when they're within
+  the limits. A time that's exactly some ticks gives the same entry as they do, and only one that isn't
+  has a notice (entries.stet). These are only tested: which texts count as times and how they're split,
+  which fields take them and at what tick length, that the same entry makes the same plan, that the
+  notice waits until the change is made, and that a refusal changes nothing and leaves nothing to undo.
 - **Paint the missing ticks.** If it finds a way, that gives the whole budget, uses only idle ticks and
   makes no new clash (topping_up.stet).
 
