@@ -111,48 +111,51 @@ the views in site/src/views. These are proved for every plan, given the answers 
   of ticks is the one that the paint gives (review.stet).
 - **Two cores.** A program that's painted on two cores at once is flagged at just those ticks, and
   fails (clashes.stet, review.stet).
-- **Delays.** From the paint, through the chain's steps in their order, the reported start takes just
-  the reported delay. No start in any cycle takes longer, and no earlier one takes as long. A delay is
-  always more than the sum of its steps' budgets (review.stet, and arriving.stet for what a delay is).
+- **Delays.** A chain's reported delay is its longest, with the data going through its steps in their
+  order. No start in any cycle takes longer, and the reported start is the first that takes that long.
+  A delay is always more than the sum of its steps' budgets (review.stet, and arriving.stet for what a
+  delay is).
 - **Chains.** A chain gets a delay unless it has no steps, one of its programs never gets its budget,
-  or it takes too long to line up, and the reason that's given is true. It passes exactly when it gets
-  a delay, that's within its limit, and all its programs pass (review.stet).
+  or its periods take over 20,000 ticks to line up. If it gets none, the reason that's given is true.
+  It passes exactly when it has a delay within its limit, and all its programs pass (review.stet).
 - **Sliding.** Moving all the paint and all the offsets round by the same number of ticks, either way,
   changes no program's verdict, no chain's verdict and no longest delay (sliding.stet).
 - **Windows.** They cover just what's painted, each is a whole stretch, and no two overlap on a core.
   What they have left after switching is just the ticks that decide the budgets (windows.stet).
 - **The table.** It has a row for each window, with that window's ticks and its program's name and
-  verdict. Going by names, the rows give each program just the ticks that decided its budget
+  verdict. The rows with a program's name show just the working ticks that decided its budget
   (exporting.stet). The export is written from these rows.
-- **No silent failure.** The list of problems has each clash, short budget and failing chain, and
-  nothing else. It's empty exactly when every verdict is a pass (findings.stet).
+- **No silent failure.** The list of problems has an entry for each program that's on two cores at
+  once, each program that's short, and each chain that fails, and for nothing else. It's empty exactly
+  when every verdict is a pass (findings.stet). What an entry says, such as which ticks clash or how
+  many are missing, is only tested.
 - **Paint.** A stroke of the brush or the eraser changes the ticks that it crosses on its first core,
-  and no others. No stroke changes anything but paint (strokes.stet). Resizing keeps all the paint
-  that still fits (grid.stet). Whatever is painted or chained is one of the plan's programs, and no
-  two programs, or two chains, have exactly the same name (plan.stet).
-- **Placing and editing.** Placing is refused exactly when one of its three reasons holds, with the
-  lowest tick that's in the way and its owner, and then nothing changes. Otherwise it frees just the
-  edited window, with its repeats if they're asked for, and paints just the new one and its copies.
-  Remove frees just those. Neither takes a tick from another program, or changes an offset or anything
-  else but paint (placing.stet). The suggested length, whether the box starts ticked, and that the form
-  passes on what was entered are only tested.
+  and no others. No stroke changes anything but paint. Move changes no core but the one it leaves and
+  the one it lands on (strokes.stet), and what it does to those two is only tested. Resizing keeps all
+  the paint that still fits (grid.stet). Whatever is painted or chained is one of the plan's programs,
+  and no two programs, or two chains, have exactly the same name (plan.stet).
+- **Placing and editing.** A start and a length that fit the cycle are refused exactly when another
+  program has one of the ticks, or when **In every period** is ticked and the period doesn't divide the
+  cycle or is less than the length. A refusal changes nothing, and if ticks are taken, it names the
+  lowest and its owner. Otherwise Place frees just the edited window, with its repeats if they're asked
+  for, and paints just the new one and its copies. Remove frees those same ticks and paints none.
+  Neither takes a tick from another program, or changes anything but paint (placing.stet). Which window
+  Edit opens, what the form starts with, and that it passes on what was entered are only tested.
 - **Removing a program.** It goes, with its paint, exactly when it's in no chain, and nothing else
   changes (plan.stet). Every chain keeps its steps, its delay and its verdict (proofs/review.stet).
   Which chains a refusal names is only tested.
-- **Limits.** The least and the greatest that are given for each kind of number are just those that a
-  plan allows, and for a start or a length, those that fit the cycle (entries.stet). That each field
-  gives its own kind's, with the right period or cycle, and how its text is read, are only tested.
-- **Times.** The digits before and after a time's point give its exact microseconds, and those become
-  the nearest ticks, with a half going up (times.stet). They're passed on exactly when they're within
-  the limits. A time that's exactly some ticks gives the same entry as they do, and only one that isn't
-  has a notice (entries.stet). These are only tested: which texts count as times and how they're split,
-  which fields take them and at what tick length, that the same entry makes the same plan, that the
-  notice waits until the change is made, and that a refusal changes nothing and leaves nothing to undo.
+- **Limits.** Each kind of number is accepted over just the range that a plan allows, and a start or a
+  length over just the range that fits the cycle (entries.stet).
+- **Times.** A time becomes the nearest whole number of ticks, with a half going up (times.stet), and
+  has the same limits as those ticks. An exact time gives the same number as typing its ticks, and one
+  that was rounded always comes with a notice (entries.stet). This is the arithmetic alone, and the
+  fields are only tested, as listed below.
 - **Paint the missing ticks.** If it finds a way, that gives the whole budget, uses only idle ticks and
   makes no new clash (topping_up.stet).
 
-The proofs stop at the values that the rules return. Those of the table and the list of problems take
-the review to be that of the same plan, and that the page passes it is only tested.
+The proofs cover what the rules work out, and not how the page uses it. It's only tested that the page
+gives the rules what you entered, and that the table and the list of problems use the verdicts of the
+plan that's shown.
 
 These are checked as the page runs:
 
@@ -169,9 +172,12 @@ These are only tested:
 - The text of the CSV, and its milliseconds. Random plans' files are read back, and have to give the
   same paint and the same ticks in each period, and to say that the plan passes just when its list of
   problems is empty.
-- Where a moved window lands, the figures behind the chart and the journey, whether painting the
-  missing ticks finds a way, which names count as the same, and that numbering them changes nothing
-  else.
+- The fields: how their text is read as a number or a time, and that each uses the right range and tick
+  length. So it's only tested that an exact time makes the same plan as its ticks, that a rounding
+  notice has the right figures and waits until the change is made, and that a refused entry changes
+  nothing and leaves nothing to undo.
+- The figures behind the chart and the journey, whether painting the missing ticks finds a way, which
+  names count as the same, and that numbering them changes nothing else.
 - All that's drawn, worded and saved, and the gestures, the form, Undo, when New and Open ask, and two
   tabs at once. Page tests read back the figures and the positions of the bars, and try each way to
   change a plan in a tab that has missed a save. They've only been run in Chromium and in Stet's
