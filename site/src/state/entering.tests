@@ -227,3 +227,59 @@ test "the hint and the help say that a time can be typed" {
   tab.click("How it counts")
   expect tab.has_text(role(:dialog), "also takes a time, such as 12.5 ms")
 }
+
+test "a budget that isn't whole ticks goes up, so a program that gets less than it fails" {
+  tab = open_tab("/")
+  enter(tab, "Budget of Displays", "3.2 ms")
+  expect tab.value("Budget of Displays") == "7"
+  expect problems(tab) == [
+    "Displays is 1 tick short in the period from tick 30.",
+    "Altitude to screen can take 83 ticks, which is 3 over its limit.",
+  ]
+  enter(tab, "Budget of Displays", "3 ms")
+  expect tab.value("Budget of Displays") == "6" and tab.is_visible("All checks pass")
+  expect notices(tab) == ["Budget: 3.2 ms became 7 ticks, which is 3.5 ms."]
+  for time in ["0.2 ms", "0 ms", "500.001 ms"] {
+    enter(tab, "Budget of Servos", time)
+    expect tab.value("Budget of Servos") == "1"
+  }
+
+  expect notices(tab).last()
+    == "500.001 ms rounds to 1,001 ticks. “Budget” takes a whole number from 1 to 1000."
+}
+
+test "a switch that isn't whole ticks goes up, and a limit goes down" {
+  tab = open_tab("/")
+  enter(tab, "Budget of Displays", "6")
+  enter(tab, "Ticks to switch", "0.7 ms")
+  expect tab.value("Ticks to switch") == "2" and problems(tab).size == 7
+  enter(tab, "Ticks to switch", "0.2 ms")
+  expect tab.value("Ticks to switch") == "1" and tab.is_visible("All checks pass")
+  expect notices(tab).last() == "Ticks to switch: 0.2 ms became 1 tick, which is 0.5 ms."
+  tab.click(role(:tab, "Altitude to screen"))
+  for time in ["30.8 ms", "0.4 ms"] {
+    enter(tab, "Limit, in ticks", time)
+    expect tab.value("Limit, in ticks") == "61"
+    expect problems(tab) == ["Altitude to screen can take 62 ticks, which is 1 over its limit."]
+  }
+
+  expect notices(tab).last()
+    == "0.4 ms rounds to 0 ticks. “Limit, in ticks” takes a whole number from 1 to 100000."
+  enter(tab, "Limit, in ticks", "31 ms")
+  expect tab.value("Limit, in ticks") == "62" and tab.is_visible("All checks pass")
+}
+
+test "a period or an offset that isn't whole ticks is refused, but a cycle goes to the nearest" {
+  tab = open_tab("/")
+  enter(tab, "Period of Servos", "9.8 ms")
+  enter(tab, "Offset of Servos", "0.2 ms")
+  expect notices(tab) == [
+    "9.8 ms isn't a whole number of ticks, as “Period” has to be. A tick is 500 µs, or 0.5 ms.",
+    "0.2 ms isn't a whole number of ticks, as “Offset” has to be. A tick is 500 µs, or 0.5 ms.",
+  ]
+  expect tab.value("Period of Servos") == "20" and tab.value("Offset of Servos") == "0"
+  expect tab.is_disabled("Undo")
+  enter(tab, "Ticks in a cycle", "30.2 ms")
+  expect tab.value("Ticks in a cycle") == "60"
+  expect notices(tab).last() == "Ticks in a cycle: 30.2 ms became 60 ticks, which is 30 ms."
+}
