@@ -93,6 +93,16 @@ fn Quantity.of_time(self, micros: Micros, tick_length: Microseconds, typed: Str)
   claim succeeds == @allows(nearest_ticks(micros, tick_length))
   claim if succeeds { result.number == nearest_ticks(micros, tick_length) }
 
+  // The plan is never checked against less than was asked of it, or against another rhythm.
+  claim if succeeds {
+    match self {
+      :budget | :switch_cost => result.number * tick_length >= micros
+      :limit => result.number * tick_length <= micros
+      :period | :offset(_) => result.number * tick_length == micros
+      :cycle | :start(_) | :length(_) | :tick_length | :cores => true
+    }
+  }
+
   // One that's exactly some ticks is taken just as they would be.
   claim every count: Int {
     if count * tick_length == micros {
