@@ -53,12 +53,16 @@ between two limits, or 1 to 40 letters. A bare number is never rounded. It may h
 
 Every field that takes ticks also takes a **time**, and "Cores" and "Tick, in µs" don't. A time is
 digits, perhaps a point and one to three more, and then "ms" in either case, with or without spaces
-before it. It never has a sign or a comma, in any language. It becomes the nearest whole number of
-ticks, with a half going up, and is then treated as those ticks would be. So at 500 µs, 0.2 ms is an
-offset of 0, and is refused as a budget. If a time that's accepted wasn't exact, a notice says what it
-became, even if the field already had those ticks. The form keeps a time as it was typed, and tells of
-both its times in one notice once it has placed. The plan keeps only ticks, so changing the tick's
-length converts nothing.
+before it. It never has a sign or a comma, in any language. If it isn't a whole number of ticks:
+
+- A budget or a switch rounds up, and a limit rounds down.
+- A period or an offset is refused, with a notice that gives the tick's length.
+- The cycle, and the form's start and length, go to the nearest tick, with a half going up.
+
+Ranges apply after rounding. So at 500 µs, 0.2 ms is a budget of 1, and is refused as a limit. If a time
+that's accepted wasn't exact, a notice says what it became, even if the field already had those ticks.
+The form keeps a time as it was typed, and tells of both its times in one notice once it has placed.
+The plan keeps only ticks, so changing the tick's length converts nothing.
 
 **New** and **Open** ask before they replace a plan, and can save it first. They don't ask if it's one
 of the three that New offers, the one that this tab last saved or opened since the page was loaded, or
@@ -146,10 +150,11 @@ the views in site/src/views. These are proved for every plan, given the answers 
   Which chains a refusal names is only tested.
 - **Limits.** Each kind of number is accepted over just the range that a plan allows, and a start or a
   length over just the range that fits the cycle (entries.stet).
-- **Times.** A time becomes the nearest whole number of ticks, with a half going up (times.stet), and
-  has the same limits as those ticks. An exact time gives the same number as typing its ticks, and one
-  that was rounded always comes with a notice (entries.stet). This is the arithmetic alone, and the
-  fields are only tested, as listed below.
+- **Times.** A time never becomes a smaller budget or switch, a larger limit, or another period or
+  offset. It's changed by less than a tick (times.stet), and has the same limits as the ticks that it
+  becomes. An exact time gives the same number as typing its ticks, and one that was rounded always
+  comes with a notice (entries.stet). This is the arithmetic alone. The fields are only tested, as
+  listed below, and so is that a cycle, a start and a length go to the nearest tick.
 - **Paint the missing ticks.** If it finds a way, that gives the whole budget, uses only idle ticks and
   makes no new clash (topping_up.stet).
 

@@ -3,7 +3,7 @@ import unicode
 import ./grid { CoreCount, Cycle, Tick, max_cores, max_cycle }
 import ./periods { Budget, Offset, PeriodLength }
 import ./plan { Limit, Microseconds }
-import ./times { Micros, nearest_ticks, read_micros }
+import ./times { Micros, Rounding, read_micros }
 import ./windows { SwitchCost }
 import ./words
 
@@ -31,6 +31,15 @@ table terms(quantity: Quantity) -> (Str, Int, Int) {
   :limit          => ("Limit, in ticks", 1, 100_000)
   :start(cycle)   => ("Start", 0, cycle - 1)
   :length(cycle)  => ("Length", 1, cycle)
+}
+
+// What's done with a time that isn't a whole number of ticks. It mustn't make a check easier to
+// pass.
+table rounding_of(quantity: Quantity) -> Rounding {
+  :budget or :switch_cost => :up
+  :limit                  => :down
+  :period or :offset(_)   => :exact
+  else                    => :nearest
 }
 
 fn Quantity.range(self) -> Text {
@@ -90,8 +99,9 @@ fn Quantity.of_number(self, number: Int?) -> Entry {
 }
 
 fn Quantity.of_time(self, micros: Micros, tick_length: Microseconds, typed: Str) -> Entry {
-  claim succeeds == @allows(nearest_ticks(micros, tick_length))
-  claim if succeeds { result.number == nearest_ticks(micros, tick_length) }
+  spec rounded = rounding_of(self).ticks(micros, tick_length)
+  claim succeeds == (rounded is some(count) and @allows(count))
+  claim if succeeds { result.number == rounded }
 
   // The plan is never checked against less than was asked of it, or against another rhythm.
   claim if succeeds {
@@ -115,7 +125,14 @@ fn Quantity.of_time(self, micros: Micros, tick_length: Microseconds, typed: Str)
     (result.rounding is none) == (result.number * tick_length == micros)
   }
 
-  number = nearest_ticks(micros, tick_length)
+  (label, _, _) = terms(self)
+  number = rounding_of(self).ticks(micros, tick_length) else {
+    tick = "{tick_length} µs, or {words.milliseconds(1, tick_length)} ms"
+    fail Refused {
+      reason: "{typed} isn't a whole number of ticks, as “{label}” has to be. A tick is {tick}.",
+    }
+  }
+
   (ticks, is_exact) = (words.ticks(number), micros % tick_length == 0)
   if not @allows(number) {
     fail Refused {
@@ -124,7 +141,6 @@ fn Quantity.of_time(self, micros: Micros, tick_length: Microseconds, typed: Str)
   }
 
   if is_exact { return Entry { number } }
-  (label, _, _) = terms(self)
   became = "{ticks}, which is {words.milliseconds(number, tick_length)} ms"
   Entry { number, rounding: "{label}: {typed} became {became}." }
 }

@@ -39,24 +39,32 @@ test "an exact time is taken just as its ticks are" (tick_length: Microseconds) 
   }
 }
 
-test "a time becomes the ticks that a search finds nearest" (millis: u8, part: u16, length: u16) {
+test "a time becomes the ticks that a search finds" (millis: u8, part: u16, length: u16) {
   (micros, tick_length) = (1000 * Int(millis) + part % 1000, 100 + Int(length))
-  nearest = List
-    .filled_by(2600, count => count)
-    .min_by(count => ((count * tick_length - micros).abs(), -count))
-  entry = taken(:limit, "{millis}.{(part % 1000).zero_pad(3)}ms", tick_length)
-  expect entry?.number == if nearest == 0 { none } else { nearest }
+  counts = List.filled_by(2600, count => count)
+  for quantity in in_ticks + [:offset(1000), :start(1000), :length(1000)] {
+    found = match quantity {
+      :budget | :switch_cost => counts.first_where(count => count * tick_length >= micros)
+      :limit => counts.last_where(count => count * tick_length <= micros)
+      :period | :offset(_) => counts.first_where(count => count * tick_length == micros)
+      else => counts.min_by(count => ((count * tick_length - micros).abs(), -count))
+    }
+
+    entry = taken(quantity, "{millis}.{(part % 1000).zero_pad(3)}ms", tick_length)
+    expect entry?.number
+      == if found is some(count) and quantity.allows(count) { found } else { none }
+  }
 }
 
 expect outcome(:budget, each(" 3 ms ", "3\u{a0}ms", "3\u{202f}MS", "٣ ms", "\u{200e}３.０ms"))
   == "6"
 
 expect outcome(:budget, " 1.90MS") == "Budget: 1.90MS became 4 ticks, which is 2 ms."
-expect outcome(:offset(20), "0.2 ms") == "Offset: 0.2 ms became 0 ticks, which is 0 ms."
+expect outcome(:start(20), "0.2 ms") == "Start: 0.2 ms became 0 ticks, which is 0 ms."
 expect outcome(:limit, "100000000 ms", 1_000_000) == "100000"
 
-expect outcome(:budget, "0.2 ms")
-  == "0.2 ms rounds to 0 ticks. “Budget” takes a whole number from 1 to 1000."
+expect outcome(:cycle, "0.2 ms")
+  == "0.2 ms rounds to 0 ticks. “Ticks in a cycle” takes a whole number from 1 to 1000."
 
 expect outcome(:limit, "9223372036854774.999 ms", 1)
   == "9223372036854774.999 ms is 9,223,372,036,854,774,999 ticks. “Limit, in ticks” takes a whole number from 1 to 100000."

@@ -35,10 +35,27 @@ fn micros_of(whole: Str, decimals: Str) -> Micros {
   1000 * millis + part * 10.pow(3 - decimals.size)
 }
 
-pub fn nearest_ticks(micros: Micros, tick_length: Microseconds) -> Int {
-  // It's off by less than half a tick, or else it's over by just a half.
-  claim -tick_length < 2 * (result * tick_length - micros) <= tick_length
+pub type Rounding = up | down | nearest | exact
+
+// It's none if the time has to be exact, and isn't.
+pub fn Rounding.ticks(self, micros: Micros, tick_length: Microseconds) -> Int? {
+  claim (result is none) == (self == :exact and micros % tick_length != 0)
+  claim if result is some(count) {
+    excess = count * tick_length - micros
+    match self {
+      :up => 0 <= excess < tick_length
+      :down => -tick_length < excess <= 0
+      :nearest => -tick_length < 2 * excess <= tick_length  // A half goes up.
+      :exact => excess == 0
+    }
+  }
 
   (whole, rest) = (micros / tick_length, micros % tick_length)
-  if 2 * rest >= tick_length { whole + 1 } else { whole }
+  if rest == 0 { return whole }
+  match self {
+    :up => whole + 1
+    :down => whole
+    :nearest => if 2 * rest >= tick_length { whole + 1 } else { whole }
+    :exact => none
+  }
 }

@@ -101,7 +101,7 @@ test "a budget in milliseconds shows as ticks, and the keys undo it" {
   expect tab.value("Budget of Displays") == "8" and tab.is_disabled("Undo")
 }
 
-test "a period in milliseconds has to be more than the offset, and is then not said to be rounded" {
+test "a period in milliseconds has to be more than the offset" {
   tab = open_tab("/")
   enter(tab, "Period of Servos", "12.5ms")
   expect tab.value("Period of Servos") == "25"
@@ -109,13 +109,13 @@ test "a period in milliseconds has to be more than the offset, and is then not s
   enter(tab, "Offset of Servos", "7 MS")
   expect tab.value("Offset of Servos") == "14"
   expect tried(tab) == "A change in tick 1 reaches the output after 56 ticks."
-  enter(tab, "Period of Servos", each("7 ms", "7.2 ms"))
+  enter(tab, "Period of Servos", "7 ms")
   expect tab.value("Period of Servos") == "25"
   expect notices(tab)
     == ["The period of Servos has to be more than its offset, which is 14. Lower the offset first."]
 }
 
-test "a time that isn't exact goes to the nearest tick, and a half goes up" {
+test "a budget that's rounded is checked as the ticks that it became" {
   tab = open_tab("/")
   enter(tab, "Budget of Servos", "1.9 ms")
   expect tab.value("Budget of Servos") == "4" and delays(tab)[0] == "37 / 40"
@@ -142,10 +142,10 @@ test "a limit in milliseconds judges its chain as its ticks would" {
 
 test "a time that rounds to what the field has is told, and leaves nothing to undo" {
   tab = open_tab("/")
-  tab.type("Budget of Servos", "1.6 ms")
+  tab.type("Budget of Servos", "1.4 ms")
   tab.press(each("enter", "tab"))
   expect tab.value("Budget of Servos") == "3" and tab.is_disabled("Undo")
-  expect notices(tab) == ["Budget: 1.6 ms became 3 ticks, which is 1.5 ms."]
+  expect notices(tab) == ["Budget: 1.4 ms became 3 ticks, which is 1.5 ms."]
 }
 
 test "a rounded cycle also says what it cuts off" {
@@ -206,7 +206,8 @@ test "a tab that missed a new tick length takes no time, and tells of no roundin
   theirs.tick_length = 100
   tab = open_tab("/")
   tab.store(:unsent, "plan", json.encode(theirs), is_heard: false)
-  enter(tab, field, "1.9 ms")
+  has_to_be_exact = field == NumberField.period.label or field == NumberField.offset.label
+  enter(tab, field, if has_to_be_exact { "2 ms" } else { "1.9 ms" })
   expect tab.stored(:unsent, "plan") == json.encode(theirs)
   expect notices(tab)
     == ["Another tab had changed this plan, so your change wasn't made. Here's the latest."]
@@ -225,7 +226,13 @@ test "the hint and the help say that a time can be typed" {
   tab = open_tab("/")
   expect tab.is_visible("Type ticks, or a time such as 12.5 ms")
   tab.click("How it counts")
-  expect tab.has_text(role(:dialog), "also takes a time, such as 12.5 ms")
+  for rule in [
+    "also takes a time, such as 12.5 ms",
+    "A budget or a switch rounds up to whole ticks, and a limit rounds down.",
+    "A period or an offset that isn't a whole number of ticks is refused.",
+  ] {
+    expect tab.has_text(role(:dialog), rule)
+  }
 }
 
 test "a budget that isn't whole ticks goes up, so a program that gets less than it fails" {

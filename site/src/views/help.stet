@@ -25,9 +25,12 @@ pub view Help() {
 view Assumptions() {
   <p>
     <strong>"Milliseconds. "</strong>
-    "Any field that takes ticks also takes a time, such as 12.5 ms, with up to three decimals. It "
-    "becomes the nearest whole number of ticks, and a half goes up. The plan keeps only the ticks, "
-    "so changing the tick's length converts nothing."
+    "Any field that takes ticks also takes a time, such as 12.5 ms, with up to three decimals. A "
+    "budget or a switch rounds up to whole ticks, and a limit rounds down. A period or an offset "
+    "that isn't a whole number of ticks is refused. The cycle, and a window's start and length, go "
+    "to the nearest tick, and a half goes up. Ranges apply after rounding, and a notice says what a "
+    "rounded time became. The plan keeps only the ticks, so changing the tick's length converts "
+    "nothing."
   </p>
   <p>
     <strong>"Switching. "</strong>
