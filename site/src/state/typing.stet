@@ -1,0 +1,1 @@
+// What's been typed in a field of the plan, and not yet entered.
