@@ -49,3 +49,82 @@ test "after an entry that leaves a limit as it was, Ctrl+Z undoes the limit's la
   expect tab.value("Limit, in ticks") == "60"
   expect problems(tab) == ["Altitude to screen can take 62 ticks, which is 2 over its limit."]
 }
+
+// One of each kind. A test in entering.tests sees that there are no others.
+const fields: List<Text> = [
+  "Title", "Ticks in a cycle", "Tick, in µs", "Cores", "Ticks to switch", "Name of Health",
+  "Period of Health", "Budget of Health", "Offset of Health", "Chain name", "Limit, in ticks",
+]
+
+// A program's fields are labeled by its name, so this goes by the focus.
+const focused = css("input:focus")
+
+fn kept(tab: BrowserTab) -> Text? { tab.stored(:unsent, "plan") }
+
+test "whatever was entered in any field, Ctrl+Z then does what Undo does" {
+  set_time_limit(120s)
+  field = each(fields)
+  tab = open_tab("/")
+  drag(tab, 1, 18, 18)
+  tab.focus(field)
+  old_text = tab.value(field)
+  for text in ["", "\u{200b}", "{old_text}", "7"] {
+    tab.press("ctrl+a")
+    tab.press("backspace")
+    if not text.is_empty() { tab.paste(focused, text) }
+    tab.press("enter")
+    entered = kept(tab)
+    tab.press("ctrl+z")
+    undone = kept(tab)
+    expect tab.value(focused) == old_text
+    for button in ["Redo", "Undo"] {
+      tab.click(button)
+      expect kept(tab) == if button == "Redo" { entered } else { undone }
+    }
+
+    tab.click("Redo")
+    if text != "7" { tab.focus(field) }
+  }
+}
+
+// What may come between an entry and the next typing.
+type Move = stay | next_field | form
+
+test "however often typing is undone or redone, no field saves what wasn't entered" {
+  set_time_limit(120s)
+  (first_entry, move) = (each("x", "40", "50"), each(Move.all))
+  tab = open_tab("/")
+  retype(tab, "Limit, in ticks", first_entry)
+  tab.press("enter")
+  (entered, limit) = (kept(tab), tab.value("Limit, in ticks"))
+  match move {
+    :stay => press(tab, ["ctrl+y"])
+    :next_field => tab.focus("Budget of Servos")
+    :form => {
+      tab.click("Place windows")
+      tab.focus("Start")
+    }
+  }
+
+  before = tab.value(focused)
+  type_on(tab, "1")
+  for _ in 0..4 {
+    tab.press("ctrl+z")
+    expect tab.value(focused) == before and tab.value(css(".limit input")) == limit
+  }
+
+  press(tab, ["escape", "tab"])
+  expect kept(tab) == entered
+}
+
+test "until it's entered, typing is undone and redone, and the plan is left alone" {
+  tab = open_tab("/")
+  drag(tab, 1, 18, 18)
+  retype(tab, "Budget of Servos", "12")
+  for _ in 0..3 { tab.press("ctrl+z") }
+  expect tab.value("Budget of Servos") == "3" and idle(tab)[0] == "5 idle"
+  for _ in 0..3 { tab.press("ctrl+shift+z") }
+  expect tab.value("Budget of Servos") == "12" and tab.is_disabled("Redo")
+  press(tab, ["enter", "ctrl+z"])
+  expect tab.value("Budget of Servos") == "3" and idle(tab)[0] == "5 idle"
+}
