@@ -71,7 +71,8 @@ nor downloads anything, and the page says so.
 
 Undo covers the last 200 changes, including New and Open, until you reload or another tab saves. A tab
 that slept through such a save refuses your next change, says so, and shows the latest plan. In a
-field, Ctrl+Z undoes typing until you enter it, and after that it undoes the change to the plan.
+field, Ctrl+Z undoes typing until you enter it, and goes no further back than the field's own value.
+After that it does just what Undo does, whether the entry was taken, was refused or changed nothing.
 
 ## Questions that the brief leaves open
 

@@ -4,6 +4,7 @@ import ./state/commands
 import ./state/document
 import ./state/files
 import ./state/form
+import ./state/typing
 import ./views/chains { Chains }
 import ./views/help { Help }
 import ./views/place_form { PlaceForm }
@@ -16,12 +17,7 @@ import ./views/window_table { WindowTable }
 
 view Page() {
   // With `on.input` here, a stroke that begins while a field is half entered would be lost.
-  <div
-    class="app"
-    on.keydown={commands.press(event)}
-    on.beforeinput={commands.note_typing()}
-    on.focusout={commands.leave_field()}
-  >
+  <div class="app" on.mount={typing.watch()} on.keydown={commands.press(event)}>
     <TopBar/>
     if document.is_unreadable {
       <p class="alert warning" role="alert">

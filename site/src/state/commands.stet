@@ -3,6 +3,7 @@ import widgets/shortcuts { Command }
 import ../rules/strokes { Tool }
 import ./document
 import ./painting
+import ./typing
 
 pub type Action = undo | redo | pick(Tool) | help
 
@@ -11,10 +12,6 @@ const redo_keys = "mod+shift+z"
 
 pub var shows_help = false
 var listener = shortcuts.Listener()
-
-// The plan's revision when the focused field was last typed in. Once the plan has changed, what was
-// typed is in it.
-var typed_at: Int? = none
 
 pub live available = {
   var all: List<Command<Action>> = [
@@ -36,13 +33,10 @@ pub live available = {
   all
 }
 
-pub fn note_typing() { @typed_at = document.revision }
-pub fn leave_field() { @typed_at = none }
-
 pub fn press(event: KeyEvent) {
   // A field's own Undo puts back its text, but not what entering that text did to the plan.
   keys = shortcuts.keys_of(event)
-  is_for_plan = (keys == undo_keys or keys == redo_keys) and @typed_at != document.revision
+  is_for_plan = (keys == undo_keys or keys == redo_keys) and not typing.is_pending
   key = KeyEvent { ..event, in_text_field: event.in_text_field and not is_for_plan }
   if @listener.press(key, @available) is some(chosen) { run(chosen) }
 }

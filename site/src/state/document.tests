@@ -145,6 +145,7 @@ test "the keys leave the plan alone while a field has text that isn't in it" {
   tab.press("ctrl+z")
   expect kept(tab) == before
   enter(tab, "Budget of Health", "1500")
+  tab.type("Budget of Health", "8")
   tab.press("ctrl+z")
   expect kept(tab) == before
 }
