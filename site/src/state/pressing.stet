@@ -1,0 +1,1 @@
+// Keeps a press to what it was aimed at.
