@@ -1,4 +1,6 @@
+import json
 import test_tabs { BoundingBox, BrowserTab, css, open_blank_tab, open_tab, role, wait }
+import ../rules/examples
 import ../views/driving { enter, idle }
 
 with test_tabs
@@ -69,4 +71,66 @@ test "quick clicks on Undo, Redo and the zoom buttons each count" {
     expect tab.value("Budget of Servos") == budget
     expect tab.attribute(css(".board"), "style") == "width: {zoom};"
   }
+}
+
+// Each button in a dialog or a menu, each that removes something, and others that go from under the
+// pointer. It's the last of its list, and the rest lead to it.
+const routes: List<List<Text>> = [
+  ["Place windows", "Cancel"],
+  ["Place windows", "Place"],
+  ["Paint Health", "Place windows", "Place"],
+  ["Edit Servos from tick 13 of core 1", "Remove"],
+  ["How it counts", "Close"],
+  ["New", "Empty computer"],
+  ["New", "Example: hidden faults", "Save and continue"],
+  ["New", "Example: hidden faults", "Continue without saving"],
+  ["New", "Example: hidden faults", "Cancel"],
+  ["Add a step", role(:menuitem, "Health")],
+  ["Remove this chain"],
+  ["Remove Health"],
+  ["Remove Servos"],
+  ["Add a step", role(:menuitem, "Air data"), "Remove step 1"],
+  ["Remove Servos", "Dismiss"],
+  ["Paint the missing ticks"],
+  ["Show this chain"],
+]
+
+// With eight cores, one lies under each dialog and each notice.
+fn after_pressing(route: [Text], is_phone: Bool, is_double: Bool) -> (Text?, Text, Int) {
+  tab = open_tab("/", browser: "{is_double}")
+  if is_phone { tab.resize(390, 664) } else { tab.resize(1400, 900) }
+  var example = examples.fly_by_wire()
+  example.resize(60, 8)
+  tab.store(:unsent, "plan", json.encode(example))
+  [.., button] = route else panic("a route ends at a button")
+  for target in route[..route.size - 1] {
+    tab.click(target)
+    wait(600ms)
+  }
+
+  match (is_phone, is_double) {
+    (true, true) => double_tap(tab, button, 200ms)
+    (true, false) => tab.tap(button)
+    (false, true) => tab.double_click(button)
+    (false, false) => tab.click(button)
+  }
+
+  shown = tab.texts(css("dialog, [role=menu], .toast, .toolbox [aria-pressed=true], #tried"))
+  (tab.stored(:unsent, "plan"), shown.join("\n"), tab.downloads().size)
+}
+
+test "a double click or tap does just what a single one does, whatever comes under it" {
+  set_time_limit(120s)
+  (route, is_phone) = (each(routes), each(false, true))
+  expect after_pressing(route, is_phone, true) == after_pressing(route, is_phone, false)
+}
+
+test "a press in the same place counts again after half a second" {
+  tab = open_tab("/")
+  for _ in 0..2 {
+    tab.click("Remove this chain")
+    wait(510ms)
+  }
+
+  expect tab.count(role(:tab)) == 0
 }
