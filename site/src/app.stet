@@ -4,6 +4,7 @@ import ./state/commands
 import ./state/document
 import ./state/files
 import ./state/form
+import ./state/pressing
 import ./state/typing
 import ./views/chains { Chains }
 import ./views/help { Help }
@@ -17,7 +18,7 @@ import ./views/window_table { WindowTable }
 
 view Page() {
   // With `on.input` here, a stroke that begins while a field is half entered would be lost.
-  <div class="app" on.mount={typing.watch()} on.keydown={commands.press(event)}>
+  <div class="app" on.mount={watch_input()} on.keydown={commands.press(event)}>
     <TopBar/>
     if document.is_unreadable {
       <p class="alert warning" role="alert">
@@ -36,4 +37,9 @@ view Page() {
     <toasts.ToastList/>
     <tooltips.Tooltips/>
   </div>
+}
+
+fn watch_input() {
+  typing.watch()
+  pressing.watch()
 }

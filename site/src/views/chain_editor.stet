@@ -26,7 +26,7 @@ pub view ChainEditor(chain: Chain) {
         on.change={entering.number(value, :limit, limit => chaining.change(it => it.limit = limit))}
       />
     </label>
-    <button class="ghost end" on.click={chaining.remove()}>"Remove this chain"</button>
+    <button class="ghost end" data-removes="" on.click={chaining.remove()}>"Remove this chain"</button>
   </div>
   <div class="route">
     <span class="hint">"Sensor →"</span>
@@ -72,6 +72,7 @@ view Steps(chain: Chain) {
         <button
           class="ghost icon small"
           aria-label="Remove step {step.index + 1}"
+          data-removes=""
           on.click={chaining.change(it => { _ = it.steps.remove(step.index) })}
         >
           <Icon name={icons.x}/>

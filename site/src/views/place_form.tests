@@ -1,5 +1,5 @@
 import json
-import test_tabs { BrowserTab, css, open_tab, role }
+import test_tabs { BrowserTab, css, open_tab, role, wait }
 import ../rules/examples
 import ./driving { delays, enter, idle, notices, problems, tried }
 
@@ -273,6 +273,7 @@ test "once another tab has saved, the form changes nothing, however often it's t
     tab.click(button)
     expect refusals(tab) == [stale] and (tab.value("Start"), tab.value("Length")) == ("18", "2")
     expect tab.stored(:unsent, "plan") == theirs
+    wait(1s)  // Any sooner, and the two would be a double click.
   }
 }
 

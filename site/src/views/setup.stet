@@ -117,6 +117,7 @@ view ProgramFields(program: Program) {
     <button
       class="ghost icon small"
       aria-label="Remove {program.name}"
+      data-removes=""
       on.click={editing.remove_program(program)}
     >
       <Icon name={icons.x}/>
