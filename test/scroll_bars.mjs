@@ -84,6 +84,7 @@ async function openEndOfCycle(width, height, zooms) {
       const [start, end] = [from, to].map(tick => aimed.x + (tick + 0.5) / 1000 * aimed.width)
       for (const [type, x] of [["mousePressed", start], ["mouseMoved", end + slip], ["mouseReleased", end + slip]]) {
         await call("Input.dispatchMouseEvent", { type, x, y, button: "left", buttons: 1, clickCount: 1 })
+        if (type !== "mouseReleased") assert.deepEqual(await easel(), aimed, "the ticks moved")
       }
     },
     windows: () => run(() => [...document.querySelectorAll("#windows tbody tr:has(.owner)")]
@@ -99,6 +100,12 @@ try {
   tab = await openEndOfCycle(1400, 900, 6)
   await tab.drag(992, 992, 1)
   assert.deepEqual(await tab.windows(), ["1 from 992"])
+
+  for (const [width, height, zooms] of [[1400, 800, 3], [1920, 950, 3], [1400, 900, 0], [800, 1400, 2]]) {
+    tab = await openEndOfCycle(width, height, zooms)
+    await tab.drag(950, 990)
+    assert.deepEqual(await tab.windows(), ["41 from 950"])
+  }
 } finally {
   chromium.kill()
   await closed
