@@ -67,5 +67,8 @@ html, body { background: light-dark(#eceff5, #0b0f16) }
 .panel .end { margin-inline-start: auto }
 .hint { color: var(--muted-foreground); font-size: 0.8rem }
 
+/* A scroll bar that came or went would change every tick's width, even in the middle of a stroke. */
+html { scrollbar-gutter: stable }
+
 /* What is scrolled to stops short of the top bar. */
 html { scroll-padding-top: 4.5rem }

@@ -1,6 +1,9 @@
 /* This is the width of the headings at the left of every timeline. */
 .app { --gutter: 5.75rem }
 
+/* During a stroke, the browser mustn't scroll to keep something else in its place. */
+.held { overflow-anchor: none }
+
 main, aside { display: grid; grid-template-columns: minmax(0, 1fr); align-items: start; gap: 1rem }
 main { max-width: 110rem; margin-inline: auto; padding: 1rem }
 

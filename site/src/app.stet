@@ -4,6 +4,7 @@ import ./state/commands
 import ./state/document
 import ./state/files
 import ./state/form
+import ./state/painting
 import ./state/pressing
 import ./state/typing
 import ./views/chains { Chains }
@@ -18,7 +19,7 @@ import ./views/window_table { WindowTable }
 
 view Page() {
   // With `on.input` here, a stroke that begins while a field is half entered would be lost.
-  <div class="app" on.mount={watch_input()} on.keydown={commands.press(event)}>
+  <div class="app" class.held={painting.hold is not none} style.min-height="{painting.hold?.page_height else 0.0}px" on.mount={watch_input()} on.keydown={commands.press(event)}>
     <TopBar/>
     if document.is_unreadable {
       <p class="alert warning" role="alert">

@@ -1,3 +1,4 @@
+#timetable { position: relative }
 .buttons { display: flex; align-items: center; gap: 0.2rem }
 .scroller { overflow-x: auto; isolation: isolate }
 .board { user-select: none }

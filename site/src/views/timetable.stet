@@ -2,6 +2,7 @@
 import icons { Icon }
 import ../rules/words
 import ../state/form
+import ../state/painting
 import ../state/shown
 import ./core_lane { Legend }
 import ./easel { Easel, Readout }
@@ -24,7 +25,7 @@ pub view Timetable() {
   var chosen_zoom = 1
   live zoom = min(@chosen_zoom, max_zoom(@cycle))
 
-  <section id="timetable" class="panel">
+  <section id="timetable" class="panel" style.top="{-(painting.hold?.drift else 0.0)}px">
     <header>
       <h2>"Timetable"</h2>
       <p class="hint">
