@@ -1,7 +1,7 @@
 import json
 import test_tabs { BoundingBox, BrowserTab, css, open_blank_tab, open_tab, role, wait }
 import ../rules/examples
-import ../views/driving { enter, idle }
+import ../views/driving { enter, extents, idle, periods }
 
 with test_tabs
 
@@ -133,4 +133,23 @@ test "a press in the same place counts again after half a second" {
   }
 
   expect tab.count(role(:tab)) == 0
+}
+
+test "a click on Export takes what was being typed, and downloads the changed plan" {
+  tab = open_tab("/")
+  tab.resize(1400, 900)
+  tab.type("Budget of Servos", "5")
+  tab.click("Export as CSV")
+  expect tab.downloads().size == 1
+  rows = tab.downloads()[0].text().lines().filter(row => row.contains("Servos"))
+  expect rows.size == 3 and rows.all(row => row.contains("Short of budget"))
+}
+
+test "a click on Paint the missing ticks takes what was being typed, and paints its own program" {
+  tab = open_tab("/")
+  tab.resize(1400, 900)
+  tab.type("Budget of Servos", "5")
+  tab.click("Paint the missing ticks")
+  expect periods(tab, 2) == "Servos 4 / 5 4 / 5 4 / 5" and idle(tab) == ["6 idle", "5 idle"]
+  expect extents(tab, "#core-2", "[data-program='4']") == [(16, 25), (46, 55)]
 }
