@@ -74,6 +74,9 @@ that slept through such a save refuses your next change, says so, and shows the 
 field, Ctrl+Z undoes typing until you enter it, and goes no further back than the field's own value.
 After that it does just what Undo does, whether the entry was taken, was refused or changed nothing.
 
+A click on a button first enters what was being typed, and the button then acts on the changed plan. If
+the entry takes that button away, the click does nothing more.
+
 A double click or tap counts once on a button in a dialog or a menu, on one that removes something, and
 on any that its first half takes from under the pointer. So a press in the same place within half a
 second is ignored. Quick clicks on other buttons, such as Undo, Redo and the zoom buttons, each count.

@@ -1,6 +1,7 @@
 // Keeps a press to what it was aimed at.
 import browser
 import ./painting
+import ./typing
 
 // A double click on one of these counts once, even if it's still there for the second half.
 const single_use = "dialog button, [role=menuitem], [data-removes]"
@@ -15,6 +16,10 @@ data Click { control: Element, x: F64, y: F64 }
 
 var last_click: Click? = none
 var is_dropped = false
+
+// A button that's been pressed while a field had typing. It gets the focus, which enters the field,
+// only once its click has come, since the entry could move it from under the pointer.
+var owed_focus: Element? = none
 
 // These listeners hear a press before any handler does.
 pub fn watch() {
@@ -36,7 +41,10 @@ fn on_mousedown(event: MouseEvent) {
     painting.cancel()
   }
 
-  if @is_dropped { drop(event) } else { @last_click = none }
+  if @is_dropped { return drop(event) }
+  @last_click = none
+  @owed_focus = if typing.is_pending { event.target_element?.closest("button") } else { none }
+  if @owed_focus is not none { event.prevent_default() }
 }
 
 fn on_click(event: MouseEvent) {
@@ -47,6 +55,7 @@ fn on_click(event: MouseEvent) {
     return drop(event)
   }
 
+  if @owed_focus.take() is some(button) { button.focus(focus_visible: false, prevent_scroll: true) }
   control = event.target_element?.closest("button, dialog") else return
   @last_click = Click { control, x: event.client_x, y: event.client_y }
   await_second_half()

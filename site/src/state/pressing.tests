@@ -158,7 +158,7 @@ test "a click on Paint the missing ticks takes what was being typed, and paints 
 const leavings: List<(Text, Text, Text)> = [
   ("Budget of Servos", "2.2 ms", "Export as CSV"),
   ("Budget of Servos", "5", "Edit Health from tick 26 of core 2"),
-  ("Budget of Servos", "5", "Length"),
+  ("Budget of Servos", "5", role(:button, "Program")),
   ("Budget of Servos", "5", "Undo"),
   ("Budget of Servos", "5", "Save"),
   ("Budget of Servos", "0", "Paint the missing ticks"),
@@ -189,7 +189,8 @@ fn after_leaving(
     tab.press("enter")
     tab.press_in(button, "enter")
   } else if is_phone {
-    tab.tap(button)
+    tab.hover(button)
+    tap_at(tab, tab.bounding_box(button))
   } else {
     tab.hover(button)
     tab.pointer_down()
