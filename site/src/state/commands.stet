@@ -36,7 +36,7 @@ pub live available = {
 pub fn press(event: KeyEvent) {
   // A field's own Undo puts back its text, but not what entering that text did to the plan.
   keys = shortcuts.keys_of(event)
-  is_for_plan = (keys == undo_keys or keys == redo_keys) and not typing.is_pending
+  is_for_plan = (keys == undo_keys or keys == redo_keys) and not typing.is_pending()
   key = KeyEvent { ..event, in_text_field: event.in_text_field and not is_for_plan }
   if @listener.press(key, @available) is some(chosen) { run(chosen) }
 }

@@ -43,7 +43,7 @@ fn on_mousedown(event: MouseEvent) {
 
   if @is_dropped { return drop(event) }
   @last_click = none
-  @owed_focus = if typing.is_pending { event.target_element?.closest("button") } else { none }
+  @owed_focus = if typing.is_pending() { event.target_element?.closest("button") } else { none }
   if @owed_focus is not none { event.prevent_default() }
 }
 

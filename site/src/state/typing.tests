@@ -128,3 +128,12 @@ test "until it's entered, typing is undone and redone, and the plan is left alon
   press(tab, ["enter", "ctrl+z"])
   expect tab.value("Budget of Servos") == "3" and idle(tab)[0] == "5 idle"
 }
+
+test "typing that went with its field doesn't keep Ctrl+Z from the plan" {
+  (tab, other) = (open_tab("/"), open_tab("/"))
+  tab.type("Limit, in ticks", "500")
+  other.click("Remove this chain")
+  drag(tab, 1, 18, 18)
+  tab.press_in("Title", "ctrl+z")
+  expect idle(tab)[0] == "6 idle"
+}
