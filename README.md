@@ -81,7 +81,7 @@ A double click or tap counts once on a button in a dialog or a menu, on one that
 on any that its first half takes from under the pointer. So a press in the same place within half a
 second is ignored. Quick clicks on other buttons, such as Undo, Redo and the zoom buttons, each count.
 
-The ticks stay where they are on the screen during a stroke, so the page always leaves room for its
+The ticks stay where they are on the screen during a stroke, so the page always has its
 scroll bar. A mouse's press on the cores first enters what was being typed. If that changes the cycle,
 or takes away the core that was pressed, nothing is painted, and a notice says so.
 

@@ -68,7 +68,7 @@ html, body { background: light-dark(#eceff5, #0b0f16) }
 .hint { color: var(--muted-foreground); font-size: 0.8rem }
 
 /* A scroll bar that came or went would change every tick's width, even in the middle of a stroke. */
-html { scrollbar-gutter: stable }
+html { overflow-y: scroll }
 
 /* What is scrolled to stops short of the top bar. */
 html { scroll-padding-top: 4.5rem }
