@@ -19,7 +19,13 @@ import ./views/window_table { WindowTable }
 
 view Page() {
   // With `on.input` here, a stroke that begins while a field is half entered would be lost.
-  <div class="app" class.held={painting.hold is not none} style.min-height="{painting.hold?.page_height else 0.0}px" on.mount={watch_input()} on.keydown={commands.press(event)}>
+  <div
+    class="app"
+    class.held={painting.hold is not none}
+    style.min-height="{painting.hold?.page_height else 0.0}px"
+    on.mount={watch_input()}
+    on.keydown={commands.press(event)}
+  >
     <TopBar/>
     if document.is_unreadable {
       <p class="alert warning" role="alert">

@@ -4,8 +4,9 @@ import ../rules/plan { is_listed }
 import ../rules/strokes { Cell, Stroke, Tool }
 import ./document
 
-// What keeps the ticks in their places on the screen until a stroke ends, in pixels. A page that got
-// shorter could scroll, and `drift` is how far down the cores went as the press entered a field.
+// What keeps the ticks in their places on the screen until a stroke ends, in pixels. A page that
+// got shorter could scroll, and `drift` is how far down the cores went as the press entered a
+// field.
 pub data Hold { page_height: F64, drift: F64 }
 
 // `pointer` is none for a stroke that's made with the keys.
@@ -49,7 +50,12 @@ pub fn begin(core: Int, tick: Int, pointer: Int? = none, drift: F64 = 0.0) {
   @last_cursor = cell_near(core, tick)
   begun = Stroke { tool: @tool, from: @cursor, to: @cursor }
   whole = page.rect("body") else panic("a page has a body")
-  @last_gesture = Gesture { stroke: begun, pointer, revision: document.revision, hold: Hold { page_height: whole.height, drift } }
+  @last_gesture = Gesture {
+    stroke: begun,
+    pointer,
+    revision: document.revision,
+    hold: Hold { page_height: whole.height, drift },
+  }
 }
 
 pub fn finish(pointer: Int? = none) {

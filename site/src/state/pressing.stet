@@ -25,6 +25,7 @@ var owed_focus: Element? = none
 pub fn watch() {
   window.on_pointerdown(event => on_pointerdown(event), capture: true)
   window.on_mousedown(event => on_mousedown(event), capture: true)
+  window.on_mouseup(_ => give_focus_soon(), capture: true)
   window.on_click(event => on_click(event), capture: true)
   window.on_input(_ => @last_click = none)
 }
@@ -55,7 +56,7 @@ fn on_click(event: MouseEvent) {
     return drop(event)
   }
 
-  if @owed_focus.take() is some(button) { button.focus(focus_visible: false, prevent_scroll: true) }
+  give_focus()
   control = event.target_element?.closest("button, dialog") else return
   @last_click = Click { control, x: event.client_x, y: event.client_y }
   await_second_half()
@@ -67,6 +68,19 @@ action await_second_half() {
 
   _ = await Window.next_frame()
   await sleep(double_time)
+}
+
+fn give_focus() {
+  if @owed_focus.take() is some(button) { button.focus(focus_visible: false, prevent_scroll: true) }
+}
+
+// A release may bring no click, as when a step has been dragged.
+action give_focus_soon() {
+  restart if running
+
+  if @owed_focus is none { return }
+  _ = await Window.next_frame()
+  give_focus()
 }
 
 fn drop(event: Event) {

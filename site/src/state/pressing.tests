@@ -222,3 +222,14 @@ test "a button that the entry takes away does nothing, and nor does what takes i
   tab.click("Undo")
   expect tab.is_disabled("Undo")
 }
+
+test "a press on a button enters the field even if it ends in no click" {
+  tab = open_tab("/")
+  tab.resize(1400, 900)
+  tab.type("Limit, in ticks", "30")
+  tab.drag("Move Air data", "Move Servos")
+  wait(1s)
+  expect tab.texts(css(".step"))[0] == "Control law"
+  tab.reload()
+  expect tab.value("Limit, in ticks") == "30"
+}

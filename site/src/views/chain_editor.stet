@@ -26,7 +26,9 @@ pub view ChainEditor(chain: Chain) {
         on.change={entering.number(value, :limit, limit => chaining.change(it => it.limit = limit))}
       />
     </label>
-    <button class="ghost end" data-removes="" on.click={chaining.remove()}>"Remove this chain"</button>
+    <button class="ghost end" data-removes="" on.click={chaining.remove()}>
+      "Remove this chain"
+    </button>
   </div>
   <div class="route">
     <span class="hint">"Sensor →"</span>
