@@ -111,9 +111,20 @@ These are the page's answers, and every figure depends on them.
   `plan_check` is the same on every row: `Passes` if the page lists no problem, and `Fails` otherwise.
   After it come the program's `period` and `offset`, in ticks.
 
-A plan has at most 1,000 ticks, 8 cores, 12 programs, and 8 chains of 8 steps. Painting lags near all
-of those limits at once. A chain whose periods take over 20,000 ticks to line up with the cycle gets
-no delay, and fails with a message that says why.
+## Limits
+
+- A plan has at most 1,000 ticks, 8 cores, 12 programs, and 8 chains of 8 steps. Painting lags near all
+  of those limits at once.
+- A chain whose periods take over 20,000 ticks to line up with the cycle gets no delay, and fails with
+  a message that says why. A period of 333 in a cycle of 1000 is enough.
+- **Move** erases what it lands on, with no notice, and a pinch over the cores paints. Undo mends both.
+- "No room was found" can appear beside a wholly idle core, though painting all of it would do.
+- A ruler's last number can be cut, so that 120 reads as 12.
+- The export puts a ' before a name such as "+28V bus" or "007", so that a spreadsheet doesn't misread
+  it. A script would keep the '.
+- A misspelled field in a file is ignored, so "switchcost" gives a switch of 1, with no warning.
+- If the plan in the browser can't be read, the page shows the example, and a warning until the next
+  change. The old text is kept in the browser under "plan.unread", but the page doesn't offer it.
 
 ## The rules, and what's proved
 
@@ -193,6 +204,10 @@ These are only tested:
   length. So it's only tested that an exact time makes the same plan as its ticks, that a rounding
   notice has the right figures and waits until the change is made, and that a refused entry changes
   nothing and leaves nothing to undo.
+- That no field saves a value that wasn't entered, and that a click or a stroke acts only on what it
+  was aimed at. Tests compare Ctrl+Z with Undo in each kind of field, a double press with a single one,
+  and a click that leaves a field with Enter and then that button. test/scroll_bars.mjs makes strokes
+  where scroll bars take up room, which they don't in a page test.
 - The figures behind the chart and the journey, whether painting the missing ticks finds a way, which
   names count as the same, and that numbering them changes nothing else.
 - All that's drawn, worded and saved, and the gestures, the form, Undo, when New and Open ask, and two
