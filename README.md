@@ -177,7 +177,8 @@ the views in site/src/views. These are proved for every plan, given the answers 
   offset. It's changed by less than a tick (times.stet), and has the same limits as the ticks that it
   becomes. An exact time gives the same number as typing its ticks, and one that was rounded always
   comes with a notice (entries.stet). This is the arithmetic alone. The fields are only tested, as
-  listed below, and so is that a cycle, a start and a length go to the nearest tick.
+  listed below. So is that only a period or an offset is refused for being inexact, and that a cycle, a
+  start and a length go to the nearest tick.
 - **Paint the missing ticks.** If it finds a way, that gives the whole budget, uses only idle ticks and
   makes no new clash (topping_up.stet).
 
