@@ -22,9 +22,13 @@ const profile = fs.mkdtempSync(path.join(os.tmpdir(), "timetable-"))
 const flags = ["--headless", "--remote-debugging-pipe", `--user-data-dir=${profile}`]
 if (process.getuid() === 0) flags.push("--no-sandbox")
 const chromium = spawn(process.env.CHROME_PATH ?? "chromium", flags, {
-  stdio: ["ignore", "ignore", "ignore", "pipe", "pipe"],
+  stdio: ["ignore", "ignore", "pipe", "pipe", "pipe"],
   timeout: 300_000,
 })
+
+// Chromium's helpers outlive it, and write to the profile. They share its stderr, so with a pipe
+// there, "close" waits for the last of them.
+chromium.stderr.resume()
 const closed = once(chromium, "close")
 
 const replies = []
