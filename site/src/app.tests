@@ -1,7 +1,7 @@
 import json
 import test_tabs { css, open_tab }
 import ./rules/examples
-import ./views/driving { enter }
+import ./views/driving { enter, open_file, save_elsewhere }
 
 with test_tabs
 
@@ -33,7 +33,7 @@ test "the widest names spill out of no panel, wherever they're shown" {
   }
 
   tab = open_tab("/")
-  tab.store(:unsent, "plan", text)
+  save_elsewhere(tab, text)
   tab.resize(width, 740)
   tab.click("Show this chain")
   for part in ["html", ".panel", "[role=tablist]"] {
@@ -47,8 +47,7 @@ test "the longest notice fits a phone, and can be dismissed" {
   for program in examples.fly_by_wire().programs { text = text.replace(program.name, name) }
   tab = open_tab("/")
   tab.resize(360, 740)
-  tab.add_file("twins.json", "application/json", text)
-  tab.type(css("input[type=file]"), "twins.json")
+  open_file(tab, "twins.json", text)
   notice = css(".toast[data-kind=warning]")
   expect not tab.overflows_horizontally(notice) and tab.bounding_box(notice).height < 370.0
   tab.click(css(".toast[data-kind=warning] button"))
@@ -63,14 +62,14 @@ test "nothing panics under random use" {
 test "the page says so if the saved plan can't be read" {
   tab = open_tab("/")
   expect not tab.is_visible(css(".alert.warning"))
-  tab.store(:unsent, "plan", "damaged")
+  save_elsewhere(tab, "damaged")
   tab.reload()
   expect tab.has_text(css(".alert.warning"), "couldn't be read")
 }
 
 test "a plan that was kept with two programs of one name isn't lost" {
   tab = open_tab("/")
-  tab.store(:unsent, "plan", json.encode(examples.hidden_faults()).replace(`"Health"`, `"Servos"`))
+  save_elsewhere(tab, json.encode(examples.hidden_faults()).replace(`"Health"`, `"Servos"`))
   tab.reload()
   expect tab.value("Title") == "Three hidden faults" and not tab.is_visible(css(".alert.warning"))
   expect tab.is_visible("Servos (2) is on two cores at once, at ticks 58–59.")

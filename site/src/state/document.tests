@@ -1,6 +1,6 @@
 import json
 import test_tabs { BrowserTab, css, open_tab, role }
-import ../views/driving { enter }
+import ../views/driving { enter, kept, open_file, save_elsewhere, stale_notice, start_afresh }
 
 with test_tabs
 
@@ -8,7 +8,7 @@ test "painting the missing ticks doesn't erase what another tab saved while this
   tab = open_tab("/")
   var theirs = examples.fly_by_wire()
   theirs.title = "Mark II"
-  tab.store(:unsent, "plan", json.encode(theirs), is_heard: false)
+  save_elsewhere(tab, json.encode(theirs), is_heard: false)
   tab.click("Paint the missing ticks")
   tab.reload()
   expect tab.value("Title") == "Mark II"
@@ -63,19 +63,14 @@ fn use(tab: BrowserTab, control: Control) {
     :remove_chain => tab.click("Remove this chain")
     :stroke => for key in ["space", "end", "space"] { tab.press_in(css("#easel"), key) }
     :top_up => tab.click("Paint the missing ticks")
-    :new_plan => for target in ["New", "Empty computer"] { tab.click(target) }
-    :open_file => {
-      tab.add_file("blank.json", "application/json", json.encode(examples.blank()))
-      tab.type(css("input[type=file]"), "blank.json")
-    }
+    :new_plan => start_afresh(tab)
+    :open_file => open_file(tab, "blank.json", json.encode(examples.blank()))
     :undo => tab.click("Undo")
     :redo => tab.click("Redo")
   }
 
   if tab.is_visible("Continue without saving") { tab.click("Continue without saving") }
 }
-
-fn kept(tab: BrowserTab) -> Plan? { json.try_decode<Plan>(try tab.stored(:unsent, "plan")) }
 
 // A tab that has something to undo, and something to redo.
 fn tab_in_use() -> BrowserTab {
@@ -85,16 +80,15 @@ fn tab_in_use() -> BrowserTab {
   tab
 }
 
-const refusal = "Another tab had changed this plan, so your change wasn't made. Here's the latest."
-
 test "a change is made to the plan that was shown, or else not at all" {
   set_time_limit(120s)
   control = each(Control.all)
   tab = tab_in_use()
-  tab.store(:unsent, "plan", json.encode(examples.hidden_faults()), is_heard: false)
+  save_elsewhere(tab, json.encode(examples.hidden_faults()), is_heard: false)
   use(tab, control)
-  expect kept(tab) == examples.hidden_faults() and tab.value("Title") == "Three hidden faults"
-  expect tab.is_visible(refusal) and tab.count(css("[data-kind]")) == 1
+  expect kept(tab) == json.encode(examples.hidden_faults())
+    and tab.value("Title") == "Three hidden faults"
+  expect tab.is_visible(stale_notice) and tab.count(css("[data-kind]")) == 1
 }
 
 test "every control works in a tab that has missed nothing" {
@@ -103,26 +97,27 @@ test "every control works in a tab that has missed nothing" {
   tab = tab_in_use()
   before = kept(tab)
   use(tab, control)
-  expect kept(tab) != before and not tab.is_visible(refusal)
+  expect kept(tab) != before and not tab.is_visible(stale_notice)
 }
 
 test "a change that was refused can be made again" {
   tab = open_tab("/")
-  tab.store(:unsent, "plan", json.encode(examples.hidden_faults()), is_heard: false)
+  save_elsewhere(tab, json.encode(examples.hidden_faults()), is_heard: false)
   for _ in 0..2 { use(tab, :budget) }
-  expect kept(tab)?.title == "Three hidden faults" and tab.value("Budget of Health") == "9"
+  expect kept(tab) is some(text) and json.decode<Plan>(text).title == "Three hidden faults"
+  expect tab.value("Budget of Health") == "9"
 }
 
 test "a save that failed, or text that can't be read, isn't taken for another tab's change" {
   tab = open_tab("/")
-  tab.store(:unsent, "plan", "damaged")
+  save_elsewhere(tab, "damaged")
   tab.reload()
   use(tab, :title)
   tab.set_storage_full(true)
   for control in [Control.cores, :budget, :undo] { use(tab, control) }
   expect ["Title", "Cores", "Budget of Health"].map(field => tab.value(field))
     == ["Mine", "1", "10"]
-  expect not tab.is_visible(refusal)
+  expect not tab.is_visible(stale_notice)
 }
 
 test "straight after any change, the keys undo it and redo it, wherever it left the focus" {

@@ -1,7 +1,9 @@
 import json
 import test_tabs { BrowserTab, css, open_blank_tab, open_tab, role }
 import ../rules/examples
-import ../views/driving { delays, enter, notices, periods, problems, tried }
+import ../views/driving {
+  delays, enter, kept, notices, periods, problems, save_elsewhere, stale_notice, tried,
+}
 
 with test_tabs
 
@@ -63,7 +65,7 @@ test "a name or a title takes just the letters that it says it does" {
   tab = open_tab("/")
   expect_refused(tab, field, ["", " \u{200b}", "x".repeat(41)], "has 1 to 40 letters.")
   enter(tab, field, name)
-  expect tab.stored(:unsent, "plan") is some(text) and text.contains("\"{name}\"")
+  expect kept(tab) is some(text) and text.contains("\"{name}\"")
 }
 
 test "a comma is between thousands, unless it's the reader's decimal mark" {
@@ -84,7 +86,7 @@ test "an exact time gives the same plan as its ticks, as one Undo" {
   enter(tab, field, "24.5 ms")
   enter(other, field, "49")
   expect tab.value(field) == "49" and notices(tab) == notices(other)
-  expect tab.stored(:unsent, "plan") is some(plan) and other.stored(:unsent, "plan") == plan
+  expect kept(tab) is some(plan) and kept(other) == plan
   tab.click("Undo")
   expect tab.value(field) == before and tab.is_disabled("Undo")
 }
@@ -181,7 +183,7 @@ test "a time that can't be taken is told why, in any language, and changes nothi
     expect notices(tab).last() == reason and tab.value("Budget of Servos") == "3"
   }
 
-  expect tab.is_disabled("Undo") and tab.stored(:unsent, "plan") is none
+  expect tab.is_disabled("Undo") and kept(tab) is none
 }
 
 test "the cores and the tick's length take no times" {
@@ -205,12 +207,11 @@ test "a tab that missed a new tick length takes no time, and tells of no roundin
   var theirs = examples.fly_by_wire()
   theirs.tick_length = 100
   tab = open_tab("/")
-  tab.store(:unsent, "plan", json.encode(theirs), is_heard: false)
+  save_elsewhere(tab, json.encode(theirs), is_heard: false)
   has_to_be_exact = field == NumberField.period.label or field == NumberField.offset.label
   enter(tab, field, if has_to_be_exact { "2 ms" } else { "1.9 ms" })
-  expect tab.stored(:unsent, "plan") == json.encode(theirs)
-  expect notices(tab)
-    == ["Another tab had changed this plan, so your change wasn't made. Here's the latest."]
+  expect kept(tab) == json.encode(theirs)
+  expect notices(tab) == [stale_notice]
 }
 
 test "a phone's keyboard has letters for just the fields that take a time" {

@@ -1,7 +1,7 @@
 import json
 import test_tabs { BoundingBox, BrowserTab, css, open_blank_tab, open_tab, role, wait }
 import ../rules/examples
-import ../views/driving { enter, extents, idle, periods }
+import ../views/driving { enter, extents, idle, kept, periods, save_elsewhere }
 
 with test_tabs
 
@@ -101,7 +101,7 @@ fn after_pressing(route: [Text], is_phone: Bool, is_double: Bool) -> (Text?, Tex
   if is_phone { tab.resize(390, 664) } else { tab.resize(1400, 900) }
   var example = examples.fly_by_wire()
   example.resize(60, 8)
-  tab.store(:unsent, "plan", json.encode(example))
+  save_elsewhere(tab, json.encode(example))
   [.., button] = route else panic("a route ends at a button")
   for target in route[..route.size - 1] {
     tab.click(target)
@@ -116,7 +116,7 @@ fn after_pressing(route: [Text], is_phone: Bool, is_double: Bool) -> (Text?, Tex
   }
 
   shown = tab.texts(css("dialog, [role=menu], .toast, .toolbox [aria-pressed=true], #tried"))
-  (tab.stored(:unsent, "plan"), shown.join("\n"), tab.downloads().size)
+  (kept(tab), shown.join("\n"), tab.downloads().size)
 }
 
 test "a double click or tap does just what a single one does, whatever comes under it" {
@@ -198,7 +198,7 @@ fn after_leaving(
   }
 
   shown = tab.texts(css("dialog, [role=menu], .toast, [aria-pressed=true], #chains, #windows"))
-  (tab.stored(:unsent, "plan"), shown.join("\n"), tab.downloads().map(file => file.text()))
+  (kept(tab), shown.join("\n"), tab.downloads().map(file => file.text()))
 }
 
 test "a click or a tap that leaves a field does just what Enter and then the button would" {

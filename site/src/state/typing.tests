@@ -1,5 +1,5 @@
 import test_tabs { BrowserTab, css, open_tab, role }
-import ../views/driving { drag, enter, idle, problems }
+import ../views/driving { drag, enter, idle, kept, problems }
 
 with test_tabs
 
@@ -58,8 +58,6 @@ const fields: List<Text> = [
 
 // A program's fields are labeled by its name, so this goes by the focus.
 const focused = css("input:focus")
-
-fn kept(tab: BrowserTab) -> Text? { tab.stored(:unsent, "plan") }
 
 test "whatever was entered in any field, Ctrl+Z then does what Undo does" {
   set_time_limit(120s)

@@ -1,7 +1,7 @@
 import json
 import test_tabs { BrowserTab, css, open_tab, role }
 import ../rules/examples
-import ./driving { enter, problems }
+import ./driving { enter, problems, save_elsewhere }
 
 with test_tabs
 
@@ -128,7 +128,7 @@ test "whatever another tab puts in a chain's place, it doesn't get what was half
   if keeps_count { theirs.add_chain(examples.fly_by_wire().chains[0]) }
   tab = open_tab("/")
   tab.type(field, "500")
-  tab.store(:unsent, "plan", json.encode(theirs))
+  save_elsewhere(tab, json.encode(theirs))
   tab.press("enter")
   expect tab.value("Chain name") == "Altitude to screen" and tab.value("Limit, in ticks") == "80"
 }

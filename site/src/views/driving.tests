@@ -1,6 +1,26 @@
 // Steps and questions that the page tests share. They take the cycle to have 60 ticks.
 import test_tabs { BrowserTab, css }
 
+// The text of the plan that's kept in the browser. There's none before the first change.
+pub fn kept(tab: BrowserTab) -> Text? { tab.stored(:unsent, "plan") }
+
+// Keeps a plan's text as another tab would. A tab that's asleep doesn't hear of it.
+pub fn save_elsewhere(tab: BrowserTab, text: Str, is_heard: Bool = true) {
+  tab.store(:unsent, "plan", text, is_heard: is_heard)
+}
+
+pub const stale_notice =
+  "Another tab had changed this plan, so your change wasn't made. Here's the latest."
+
+pub fn open_file(tab: BrowserTab, name: Str, contents: Str) {
+  tab.add_file(name, "application/json", contents)
+  tab.type(css("input[type=file]"), name)
+}
+
+pub fn start_afresh(tab: BrowserTab) {
+  for target in ["New", "Empty computer"] { tab.click(target) }
+}
+
 // The ticks at the edges of each match as it's drawn, in a track that's `ticks` wide.
 pub fn extents(tab: BrowserTab, track: Str, bars: Str, ticks: Int = 60) -> List<(Int, Int)> {
   whole = tab.bounding_box(css(track))

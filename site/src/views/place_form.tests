@@ -1,7 +1,9 @@
 import json
 import test_tabs { BrowserTab, css, open_tab, role, wait }
 import ../rules/examples
-import ./driving { delays, enter, idle, notices, problems, tried }
+import ./driving {
+  delays, enter, idle, kept, notices, problems, save_elsewhere, start_afresh, tried,
+}
 
 with test_tabs
 
@@ -32,7 +34,7 @@ fn windows(tab: BrowserTab, program: Int) -> List<Text> {
 test "a window is placed in every period, across the end too, as one step for Undo" {
   set_time_limit(120s)
   tab = open_tab("/")
-  for target in ["New", "Empty computer"] { tab.click(target) }
+  start_afresh(tab)
   expect tab.is_disabled("Place windows")
   enter(tab, "Ticks in a cycle", "1000")
   enter(tab, "Ticks to switch", "2")
@@ -64,7 +66,7 @@ test "another program's tick refuses it all, a program's own join up, and a clas
   fill(tab, "Displays", 2, "23", "4")
   for target in ["In every period", "Place"] { tab.click(target) }
   expect refusals(tab) == ["Nothing was placed, since Health has tick 26 of core 2."]
-  expect entries(tab) == ("23", "4", true) and tab.stored(:unsent, "plan") is none
+  expect entries(tab) == ("23", "4", true) and kept(tab) is none
   tab.type("Length", "3")
   tab.click("Place")
   expect windows(tab, 4) == ["16+10", "46+10"] and tab.is_visible("All checks pass")
@@ -268,11 +270,11 @@ test "once another tab has saved, the form changes nothing, however often it's t
   tab.click(opener)
   tab.type("Start", "18")
   tab.type("Length", "2")
-  tab.store(:unsent, "plan", theirs, is_heard: each(true, false))
+  save_elsewhere(tab, theirs, is_heard: each(true, false))
   for _ in 0..2 {
     tab.click(button)
     expect refusals(tab) == [stale] and (tab.value("Start"), tab.value("Length")) == ("18", "2")
-    expect tab.stored(:unsent, "plan") == theirs
+    expect kept(tab) == theirs
     wait(1s)  // Any sooner, and the two would be a double click.
   }
 }

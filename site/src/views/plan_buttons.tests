@@ -1,18 +1,12 @@
 import json
 import test_tabs { BrowserTab, css, open_tab }
 import ../rules/plan { Plan }
-import ./driving { delays, drag, enter, idle, notices, periods, problems }
+import ./driving {
+  delays, drag, enter, idle, kept, notices, open_file, periods, problems, save_elsewhere,
+  stale_notice, start_afresh,
+}
 
 with test_tabs
-
-fn open(tab: BrowserTab, name: Str, contents: Str) {
-  tab.add_file(name, "application/json", contents)
-  tab.type(css("input[type=file]"), name)
-}
-
-fn start_afresh(tab: BrowserTab) {
-  for target in ["New", "Empty computer"] { tab.click(target) }
-}
 
 fn is_asking(tab: BrowserTab) -> Bool { tab.is_visible(css("dialog")) }
 
@@ -22,8 +16,7 @@ fn paint_a_tick(tab: BrowserTab) {
 
 test "a plan can be built from nothing" {
   tab = open_tab("/")
-  tab.click("New")
-  tab.click("Empty computer")
+  start_afresh(tab)
   expect tab.is_visible("Nothing to check yet") and tab.is_visible("Nothing is painted yet.")
   expect tab.is_disabled("Export as CSV") and tab.is_disabled("Add a chain")
   tab.click("Add a program")
@@ -61,9 +54,9 @@ test "an older plan's namesakes get numbers, whether it's in a file or in the br
   is_file = each(true, false)
   tab = open_tab("/")
   if is_file {
-    open(tab, "twins.json", with_namesakes())
+    open_file(tab, "twins.json", with_namesakes())
   } else {
-    tab.store(:unsent, "plan", with_namesakes())
+    save_elsewhere(tab, with_namesakes())
     tab.reload()
   }
 
@@ -77,10 +70,10 @@ test "an older plan's namesakes get numbers, whether it's in a file or in the br
 test "what was renamed is told when the file is opened, even if that changes nothing" {
   tab = open_tab("/")
   enter(tab, "Title", "Cabinet")
-  open(tab, "twins.json", with_namesakes())
+  open_file(tab, "twins.json", with_namesakes())
   expect notices(tab) == []
   tab.click("Continue without saving")
-  open(tab, "twins.json", with_namesakes())
+  open_file(tab, "twins.json", with_namesakes())
   expect notices(tab).count(text => text == renamings) == 2 and not is_asking(tab)
 }
 
@@ -90,10 +83,10 @@ test "a saved plan opens in another browser, and a damaged one changes nothing" 
   tab.click("Save")
   text = tab.downloads()[0].text()
   other = open_tab("/", browser: "laptop")
-  open(other, "damaged.json", text.replace(`"id":5`, `"id":9`))
+  open_file(other, "damaged.json", text.replace(`"id":5`, `"id":9`))
   expect other.is_visible("damaged.json isn't a plan that this page can read.")
   expect idle(other) == ["6 idle", "7 idle"]
-  open(other, "plan.json", text)
+  open_file(other, "plan.json", text)
   expect idle(other) == ["6 idle", "7 idle", "60 idle"]
 }
 
@@ -102,17 +95,17 @@ test "New asks before it replaces a plan that's in no file, and can save it firs
   for target in ["New", "Example: hidden faults"] { tab.click(target) }
   expect not is_asking(tab)
   enter(tab, "Title", "Cabinet")
-  cabinet = tab.stored(:unsent, "plan")
+  cabinet = kept(tab)
   start_afresh(tab)
   expect is_asking(tab)
   tab.click("Cancel")
-  expect not is_asking(tab) and tab.stored(:unsent, "plan") == cabinet and tab.downloads() == []
+  expect not is_asking(tab) and kept(tab) == cabinet and tab.downloads() == []
   start_afresh(tab)
   tab.click("Save and continue")
   expect tab.downloads().map(file => (file.name, some(file.text()))) == [("Cabinet.json", cabinet)]
   expect not is_asking(tab) and tab.is_visible("Nothing to check yet")
   tab.click("Undo")
-  expect tab.value("Title") == "Cabinet" and tab.stored(:unsent, "plan") == cabinet
+  expect tab.value("Title") == "Cabinet" and kept(tab) == cabinet
 }
 
 test "nothing is asked about any of the three plans that New offers" {
@@ -130,12 +123,12 @@ test "Open asks only once the plan differs from its file, and not for a file tha
   cabinet = tab.downloads()[0].text()
   start_afresh(tab)
   expect not is_asking(tab) and tab.is_visible("Nothing to check yet")
-  open(tab, "Cabinet.json", cabinet)
+  open_file(tab, "Cabinet.json", cabinet)
   expect not is_asking(tab) and tab.value("Title") == "Cabinet"
   paint_a_tick(tab)
-  open(tab, "hello.json", "hello")
+  open_file(tab, "hello.json", "hello")
   expect not is_asking(tab) and tab.is_visible("hello.json isn't a plan that this page can read.")
-  open(tab, "Cabinet.json", cabinet)
+  open_file(tab, "Cabinet.json", cabinet)
   expect is_asking(tab) and idle(tab) == ["5 idle", "7 idle"]
   tab.click("Continue without saving")
   expect idle(tab) == ["6 idle", "7 idle"] and tab.downloads().size == 1
@@ -164,11 +157,11 @@ fn carry_out(tab: BrowserTab, deed: Deed) {
     :save => tab.click("Save")
     :export => tab.click("Export as CSV")
     :reload => tab.reload()
-    :open_other => open(tab, "other.json", plan_called("Other"))
-    :open_same => open(tab, "same.json", tab.stored(:unsent, "plan") else panic("none is kept"))
-    :open_damaged => open(tab, "damaged.json", "hello")
+    :open_other => open_file(tab, "other.json", plan_called("Other"))
+    :open_same => open_file(tab, "same.json", kept(tab) else panic("none is kept"))
+    :open_damaged => open_file(tab, "damaged.json", "hello")
     :cancel_open => {
-      open(tab, "other.json", plan_called("Other"))
+      open_file(tab, "other.json", plan_called("Other"))
       tab.press("escape")
     }
     :save_and_start_afresh => {
@@ -210,7 +203,7 @@ test "whatever came before, New and Open ask just when the plan could be lost" {
   for deed in past { carry_out(tab, deed) }
   (title, download_count) = (tab.value("Title"), tab.downloads().size)
   for is_file in [false, true] {
-    if is_file { open(tab, "next.json", plan_called("Next")) } else { start_afresh(tab) }
+    if is_file { open_file(tab, "next.json", plan_called("Next")) } else { start_afresh(tab) }
     expect is_asking(tab) == unsaved_pasts.has(past)
     expect (tab.value("Title") == title) == is_asking(tab)
     if is_asking(tab) { tab.press("escape") } else { tab.click("Undo") }
@@ -224,12 +217,11 @@ test "no answer replaces what another tab saved while the question was open" {
   tab = open_tab("/")
   enter(tab, "Title", "Cabinet")
   start_afresh(tab)
-  tab.store(:unsent, "plan", plan_called("Theirs"), is_heard: is_heard)
+  save_elsewhere(tab, plan_called("Theirs"), is_heard: is_heard)
   tab.click(answer)
-  expect tab.stored(:unsent, "plan") == plan_called("Theirs") and tab.value("Title") == "Theirs"
+  expect kept(tab) == plan_called("Theirs") and tab.value("Title") == "Theirs"
   expect not is_asking(tab) and tab.downloads() == []
-  expect notices(tab)
-    == ["Another tab had changed this plan, so your change wasn't made. Here's the latest."]
+  expect notices(tab) == [stale_notice]
 }
 
 test "an offset is kept by a reload and in a file, which is refused if it's out of range" {
@@ -240,10 +232,10 @@ test "an offset is kept by a reload and in a file, which is refused if it's out 
   tab.click("Save")
   text = tab.downloads()[0].text()
   other = open_tab("/", browser: "laptop")
-  open(other, "late.json", text.replace(`"offset":13`, `"offset":20`))
+  open_file(other, "late.json", text.replace(`"offset":13`, `"offset":20`))
   expect notices(other) == ["late.json isn't a plan that this page can read."]
   expect other.value("Offset of Servos") == "0"
-  open(other, "plan.json", text)
+  open_file(other, "plan.json", text)
   expect other.value("Offset of Servos") == "13"
 }
 
@@ -253,7 +245,7 @@ test "a plan from before there were offsets opens with 0, and has the answers th
   expect not older.contains("offset")
   tab = open_tab("/")
   start_afresh(tab)
-  if is_file { open(tab, "older.json", older) } else { tab.store(:unsent, "plan", older) }
+  if is_file { open_file(tab, "older.json", older) } else { save_elsewhere(tab, older) }
   tab.reload()
   expect examples.fly_by_wire().programs.all(it => tab.value("Offset of {it.name}") == "0")
   expect problems(tab).size == 2 and delays(tab) == ["36 / 40", "84 / 80"]

@@ -2,7 +2,7 @@ import json
 import test_tabs { open_tab }
 import ../rules/grid { Span }
 import ../rules/plan { Plan, Program }
-import ./driving { drag, enter, idle, problems }
+import ./driving { drag, enter, idle, problems, save_elsewhere }
 
 with test_tabs
 
@@ -82,7 +82,7 @@ test "the page says to free some ticks just when that would help" {
   full.put_program(Program { id: 1, name: "Radio", period, budget: period + excess })
   full.paint(0, Span { start: 0, length: 60 }, 0)
   tab = open_tab("/")
-  tab.store(:unsent, "plan", json.encode(full))
+  save_elsewhere(tab, json.encode(full))
   tab.click("Paint the missing ticks")
   was_advised = tab.screen().contains("Free some ticks")
   for target in ["Remove Hog", "Paint the missing ticks"] { tab.click(target) }

@@ -1,5 +1,5 @@
 import test_tabs { BrowserTab, css, open_tab }
-import ./driving { drag, enter, extents }
+import ./driving { drag, enter, extents, start_afresh }
 
 with test_tabs
 
@@ -56,7 +56,7 @@ test "a period's figure is shown whole or not at all" {
   set_time_limit(120s)
   tab = open_tab("/")
   tab.resize(1400, 900)
-  for target in ["New", "Empty computer"] { tab.click(target) }
+  start_afresh(tab)
   enter(tab, "Ticks in a cycle", "1000")
   enter(tab, "Ticks to switch", "2")
   tab.click("Add a program")

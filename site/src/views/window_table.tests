@@ -2,7 +2,7 @@ import csv
 import json
 import test_tabs { BrowserTab, css, open_tab, role }
 import ../rules/examples
-import ./driving { drag, enter }
+import ./driving { drag, enter, save_elsewhere }
 
 with test_tabs
 
@@ -78,7 +78,7 @@ test "a phone shows each row's core, program, start and Edit side by side" {
   set_time_limit(120s)
   (width, name) = each((360, "Servos"), (360, "W".repeat(40)), (414, "Flight control actuators"))
   tab = open_tab("/")
-  tab.store(:unsent, "plan", json.encode(examples.fly_by_wire()).replace("Servos", name))
+  save_elsewhere(tab, json.encode(examples.fly_by_wire()).replace("Servos", name))
   tab.resize(width, 740)
   expect tab.texts(css("#windows tr:has([data-program='2']) > :nth-child(3)")) == ["13", "33", "53"]
   cells = tab.bounding_boxes(css("#windows tbody td:is(:nth-child(-n + 3), :last-child)"))
