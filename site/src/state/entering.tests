@@ -4,31 +4,9 @@ import ../rules/examples
 import ../views/driving {
   delays, enter, kept, notices, periods, problems, save_elsewhere, stale_notice, tried,
 }
+import ../views/field_list { NumberField, name_fields, tick_fields }
 
 with test_tabs
-
-table NumberField | label: Str         | least: Int | greatest: Int {
-  cycle           | "Ticks in a cycle" | 1          | 1000
-  tick_length     | "Tick, in µs"      | 1          | 1_000_000
-  cores           | "Cores"            | 1          | 8
-  switch_cost     | "Ticks to switch"  | 0          | 50
-  period          | "Period of Health" | 1          | 1000
-  budget          | "Budget of Health" | 1          | 1000
-  offset          | "Offset of Health" | 0          | 59
-  limit           | "Limit, in ticks"  | 1          | 100_000
-}
-
-const tick_fields: List<Text> =
-  NumberField.all.filter(it => it is not (:tick_length | :cores)).map(it => "{it.label}")
-
-const name_fields: List<Text> = ["Title", "Name of Health", "Chain name"]
-
-test "the tests here try every field that can be typed in" {
-  tab = open_tab("/")
-
-  // Five more programs have the four fields that Health has.
-  expect tab.count(css("input:not([type])")) == NumberField.all.size + name_fields.size + 5 * 4
-}
 
 // Each is entered once by Enter, and once by leaving the field.
 fn expect_refused(tab: BrowserTab, field: Str, texts: [Text], advice: Str) {

@@ -1,5 +1,6 @@
 import test_tabs { BrowserTab, css, open_tab, role }
 import ../views/driving { drag, enter, idle, kept, problems }
+import ../views/field_list { all_fields }
 
 with test_tabs
 
@@ -50,18 +51,12 @@ test "after an entry that leaves a limit as it was, Ctrl+Z undoes the limit's la
   expect problems(tab) == ["Altitude to screen can take 62 ticks, which is 2 over its limit."]
 }
 
-// One of each kind. A test in entering.tests sees that there are no others.
-const fields: List<Text> = [
-  "Title", "Ticks in a cycle", "Tick, in µs", "Cores", "Ticks to switch", "Name of Health",
-  "Period of Health", "Budget of Health", "Offset of Health", "Chain name", "Limit, in ticks",
-]
-
 // A program's fields are labeled by its name, so this goes by the focus.
 const focused = css("input:focus")
 
 test "whatever was entered in any field, Ctrl+Z then does what Undo does" {
   set_time_limit(120s)
-  field = each(fields)
+  field = each(all_fields)
   tab = open_tab("/")
   drag(tab, 1, 18, 18)
   tab.focus(field)
