@@ -1,7 +1,7 @@
 import json
 import test_tabs { BrowserTab, css, open_tab, role }
 import ../rules/examples
-import ./driving { enter, problems, save_elsewhere }
+import ./driving { enter, problems, save_elsewhere, tried }
 
 with test_tabs
 
@@ -131,4 +131,21 @@ test "whatever another tab puts in a chain's place, it doesn't get what was half
   save_elsewhere(tab, json.encode(theirs))
   tab.press("enter")
   expect tab.value("Chain name") == "Altitude to screen" and tab.value("Limit, in ticks") == "80"
+}
+
+test "a chain can have eight steps, and a plan eight chains" {
+  set_time_limit(120s)
+  tab = open_tab("/")
+  for _ in 0..5 {
+    for target in ["Add a step", role(:menuitem, "Health")] { tab.click(target) }
+  }
+
+  expect tab.is_disabled("Add a step")
+  expect tried(tab) == "A change in tick 41 reaches the output after 378 ticks."
+  for number in 3..=8 {
+    tab.click("Add a chain")
+    expect tab.value("Chain name") == "Chain {number}" and tab.value("Limit, in ticks") == "120"
+  }
+
+  expect tab.is_disabled("Add a chain") and problems(tab).size == 9
 }

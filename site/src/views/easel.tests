@@ -1,5 +1,5 @@
 import test_tabs { css, open_tab }
-import ./driving { begin_drag, drag, extents, idle, notices, point, spot }
+import ./driving { begin_drag, drag, extents, idle, notices, point, problems, spot }
 
 with test_tabs
 
@@ -143,4 +143,22 @@ test "a press paints nothing if the entry that it makes takes its tick from unde
   expect notices(tab).last() == "Your entry changed the timetable, so nothing was painted."
   tab.click("Undo")
   expect tab.is_disabled("Undo") and idle(tab) == ["6 idle", "7 idle"]
+}
+
+test "the keys can move a window, which erases what it lands on, as one step for Undo" {
+  tab = open_tab("/")
+  before = tab.texts(css("#windows tbody tr"))
+  tab.focus(css("#easel"))
+  for key in ["m", "end", "home"] { tab.press(key) }
+  for distance in [5, 8] {
+    for _ in 0..distance { tab.press("right") }
+    tab.press("space")
+  }
+
+  expect extents(tab, "#core-1", "[data-program='1']") == [(13, 21), (25, 33), (45, 53)]
+  expect extents(tab, "#core-1", "[data-program='2']") == [(33, 38), (53, 58)]
+  expect extents(tab, "#core-1", "[data-program='0']") == [(0, 5), (21, 25), (40, 45)]
+  expect notices(tab) == [] and problems(tab).size == 6
+  tab.press("ctrl+z")
+  expect tab.texts(css("#windows tbody tr")) == before and tab.is_disabled("Undo")
 }

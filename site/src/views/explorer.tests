@@ -1,5 +1,5 @@
 import test_tabs { BrowserTab, css, open_tab, role }
-import ./driving { drag, extents }
+import ./driving { drag, enter, extents }
 
 with test_tabs
 
@@ -66,4 +66,13 @@ test "a start that was tried on a removed chain doesn't hide the next one's wors
   tab.click("Remove this chain")
   expect tab.is_visible("Removed Gust to elevator. You can undo it.")
   expect tab.texts(css("#tried")) == ["A change in tick 1 reaches the output after 84 ticks."]
+}
+
+test "the chart marks a limit of up to three times the longest delay" {
+  tab = open_tab("/")
+  enter(tab, "Limit, in ticks", "108")
+  expect tab.texts(css(".chart .limit")) == ["limit 108"]
+  enter(tab, "Limit, in ticks", "109")
+  expect tab.count(css(".chart .limit")) == 0
+  expect tab.texts(css(".figures > div")).last() == "To spare 73 ticks 36.5 ms"
 }

@@ -251,3 +251,28 @@ test "a plan from before there were offsets opens with 0, and has the answers th
   expect problems(tab).size == 2 and delays(tab) == ["36 / 40", "84 / 80"]
   expect not tab.is_visible(css(".alert.warning"))
 }
+
+fn cabinet_file() -> Text {
+  json.encode(examples.fly_by_wire()).replace("Fly-by-wire computer", "Cabinet")
+}
+
+test "a file of 2,000,000 bytes opens, and one with a byte more changes nothing" {
+  set_time_limit(120s)
+  padded = cabinet_file() + " ".repeat(2_000_000 - cabinet_file().size)
+  tab = open_tab("/")
+  open_file(tab, "big.json", "{padded} ")
+  expect notices(tab) == ["big.json isn't a plan that this page can read."]
+  expect kept(tab) is none and tab.is_disabled("Undo")
+  open_file(tab, "Cabinet.json", padded)
+  expect tab.value("Title") == "Cabinet"
+}
+
+test "a field that's missing from a file, or misspelled, gets its default with no warning" {
+  text =
+    cabinet_file().replace(`"tick_length":500,`, "").replace(`"switch_cost":1`, `"switchcost":4`)
+  expect not text.contains("tick_length") and not text.contains("switch_cost")
+  tab = open_tab("/")
+  open_file(tab, "Cabinet.json", text)
+  expect tab.value("Tick, in µs") == "500" and tab.value("Ticks to switch") == "1"
+  expect notices(tab) == ["Opened Cabinet. Undo brings back what you had."]
+}

@@ -1,4 +1,4 @@
-import test_tabs { css, open_tab }
+import test_tabs { BrowserTab, css, open_tab }
 import ./driving { delays, drag, enter, extents, idle, notices, periods, problems, tried }
 
 with test_tabs
@@ -173,4 +173,21 @@ test "a time is all in view while it's typed, and moves no other control" {
   tab.type("Budget of Servos", "112.125 ms")
   expect tab.bounding_box("Budget of Servos").width > 75.0
   expect ["Period of Servos", "Remove Servos"].map(target => tab.bounding_box(target).x) == before
+}
+
+test "a new program gets a free name and color, and a twentieth of the cycle, rounded up" {
+  tab = open_tab("/")
+  color_of_health = color_of(tab, "Health")
+  enter(tab, "Ticks in a cycle", "61")
+  tab.click("Remove Health")
+  enter(tab, "Name of Servos", "Program 6")
+  tab.click("Add a program")
+  expect ["Period", "Budget", "Offset"].map(field => tab.value("{field} of Program 7"))
+    == ["61", "4", "0"]
+  expect color_of(tab, "Program 7") == color_of_health
+}
+
+// style.css gives a hue to each value of `data-program`.
+fn color_of(tab: BrowserTab, program: Str) -> Text {
+  tab.attribute("Paint {program}", "data-program") else panic("a brush has a color")
 }

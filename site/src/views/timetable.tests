@@ -79,3 +79,24 @@ test "a period's figure is shown whole or not at all" {
 
   expect figures_shown(tab) == ["all", "all"]
 }
+
+// How many times as wide the timetable is as the part of it that's in view.
+fn zoom(tab: BrowserTab) -> F64 {
+  (tab.bounding_box(css(".board")).width / tab.bounding_box(css(".scroller")).width).round()
+}
+
+test "each zoom doubles the timetable's width, until no more than 16 ticks are in view" {
+  set_time_limit(120s)
+  tab = open_tab("/")
+  enter(tab, "Ticks in a cycle", "1000")
+  for width in [1.0, 2.0, 4.0, 8.0, 16.0, 32.0] {
+    expect zoom(tab) == width
+    tab.click("Zoom in")
+  }
+
+  expect zoom(tab) == 64.0 and tab.is_disabled("Zoom in")
+  enter(tab, "Ticks in a cycle", "60")
+  expect zoom(tab) == 4.0 and tab.is_disabled("Zoom in")
+  enter(tab, "Ticks in a cycle", "16")
+  expect tab.is_disabled("Zoom in") and tab.is_disabled("Zoom out")
+}

@@ -66,3 +66,16 @@ test "Ctrl+Z brings back the paint that a mistyped cycle cut off" {
   tab.press("tab")
   expect idle(tab) == ["6 idle", "7 idle"]
 }
+
+test "Undo and Redo cover the last 200 changes" {
+  set_time_limit(480s)
+  tab = open_tab("/")
+  for limit in 101..=305 { enter(tab, "Limit, in ticks", "{limit}") }
+  for (button, limit) in [("Undo", "105"), ("Redo", "305")] {
+    tab.focus(button)
+    for _ in 0..199 { tab.press("enter") }
+    expect tab.is_enabled(button)
+    tab.click(button)
+    expect tab.is_disabled(button) and tab.value("Limit, in ticks") == limit
+  }
+}

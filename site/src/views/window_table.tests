@@ -89,3 +89,12 @@ test "a phone shows each row's core, program, start and Edit side by side" {
     expect start.x + start.width <= edit_cell.x
   }
 }
+
+test "a name that a spreadsheet would misread gets a ' in the export, but not in the table" {
+  tab = open_tab("/")
+  enter(tab, "Name of Air data", "+28V bus")
+  enter(tab, "Name of Servos", "007")
+  expect exported(tab)[1..4].map(row => Text(row.split('|').list()[1]))
+    == ["'+28V bus", "Control law", "'007"]
+  expect tab.texts(css("#windows .owner"))[..3] == ["+28V bus", "Control law", "007"]
+}
