@@ -1,8 +1,8 @@
 import ./periods { Budget, Offset, PeriodLength, periods_of }
+import ./sketches { working_ticks_of }
 
-// A "#" is a tick in which the program works.
 fn program(sketch: Str, period: PeriodLength, budget: Budget, offset: Offset = 0) -> Rhythm {
-  found = periods_of(sketch.bytes.map(letter => letter == '#'), period, budget, offset)
+  found = periods_of(working_ticks_of(sketch), period, budget, offset)
   Rhythm.of(found, period, offset) else panic("it never gets its budget")
 }
 

@@ -1,6 +1,7 @@
-// A "#" is a tick in which the program works.
+import ./sketches { working_ticks_of }
+
 fn periods(sketch: Str, length: PeriodLength, budget: Budget, offset: Offset = 0) -> List<Period> {
-  periods_of(sketch.bytes.map(letter => letter == '#'), length, budget, offset)
+  periods_of(working_ticks_of(sketch), length, budget, offset)
 }
 
 test "spare time in one period doesn't make up for another" {

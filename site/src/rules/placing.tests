@@ -1,20 +1,12 @@
-import ./plan { Program }
-import ./sketches { Doodle, Few, Short, grid_of, sketch_of }
 import ./grid { Grid }
+import ./sketches { Doodle, Few, Short, grid_of, plan_of, sketch_of }
 
-fn plan_of(drawn: Grid, period: Int) -> Plan {
-  var made = Plan("Test", drawn.cycle, drawn.core_count())
-  for id in 0..3 {
-    made.put_program(Program { id, name: "{id}", period, budget: 1, offset: period - 1 })
-  }
-
-  for window in windows_of(drawn, 0) { made.paint(window.core, window.span, window.program) }
-  made
-}
+// Placing doesn't go by offsets, so these plans have the largest, to show it if it did.
+fn offset_plan(drawn: Grid, period: Int) -> Plan { plan_of(drawn, period, offset: period - 1) }
 
 // Places "a" on the first core, once or with a period.
 fn placed(cores: [Str], start: Int, length: Int, period: Int? = none) -> (Text, Refusal?) {
-  var edited = plan_of(grid_of(cores), period else 5)
+  var edited = offset_plan(grid_of(cores), period else 5)
   span = Span { start, length }
   refusal =
     Placement { program: 0, core: 0, span, in_every_period: period is not none }.apply(edit edited)
@@ -43,7 +35,8 @@ fn Entry.in_cycle(self, cycle: Int) -> Placement {
   Placement { program: @program, core: @core, span, in_every_period: @in_every_period }
 }
 
-// The ticket's words, a tick at a time. It changes the cores only if it refuses nothing.
+// README.md's rule for Place windows, a tick at a time. It changes the cores only if it refuses
+// nothing.
 fn model(edit cores: List<List<ProgramId?>>, it: Placement, period: Int) -> Refusal? {
   cycle = cores[0].size
   if it.in_every_period and cycle % period != 0 { return :uneven_period }
@@ -65,7 +58,7 @@ fn model(edit cores: List<List<ProgramId?>>, it: Placement, period: Int) -> Refu
 
 test "placing does what painting a tick at a time would" (doodle: Doodle, entry: Entry) {
   for period in 1..=13 {
-    var edited = plan_of(doodle.grid(), period), expected = copy edited.grid.cores
+    var edited = offset_plan(doodle.grid(), period), expected = copy edited.grid.cores
     placement = entry.in_cycle(doodle.cycle)
     expect placement.apply(edit edited) == model(edit expected, placement, period)
     expect edited.grid.cores == expected
@@ -74,7 +67,7 @@ test "placing does what painting a tick at a time would" (doodle: Doodle, entry:
 
 // Frees the window of "a" that starts at this tick of the first core, with its repeats.
 fn freed(cores: [Str], start: Int, period: Int) -> Text {
-  var edited = plan_of(grid_of(cores), period)
+  var edited = offset_plan(grid_of(cores), period)
   window = windows_of(edited.grid, 0).first_where(it => it.span.start == start) else panic("none")
   free(edit edited, window, true)
   sketch_of(edited.grid).join(" ")
@@ -93,7 +86,7 @@ test "if the period doesn't divide the cycle, repeats aren't sought in other cyc
 }
 
 fn is_ticked(cores: [Str], period: Int) -> Bool {
-  source = plan_of(grid_of(cores), period)
+  source = offset_plan(grid_of(cores), period)
   is_in_every_period(source, windows_of(source.grid, 0)[0])
 }
 
@@ -119,7 +112,7 @@ test "editing frees the window and its repeats and then places, or else does not
 ) {
   set_time_limit(120s)
   for period in 1..=7 {
-    var before = plan_of(doodle.grid(), period)
+    var before = offset_plan(doodle.grid(), period)
 
     // A doodle seldom has repeats of its own.
     if is_regular {

@@ -1,7 +1,7 @@
 import ./examples
 import ./player { played_delays, played_grants, played_pass }
 import ./random_plans { random_plan }
-import ./sketches { Doodle, Few, grid_of }
+import ./sketches { Doodle, Few, grid_of, plan_of }
 
 fn granted(review: Review) -> List<List<Int>> {
   review.programs.map(it => it.periods.map(period => period.granted))
@@ -74,7 +74,7 @@ test "the longest delay is the one that playing every start finds" (
   needs: [Needs; 3],
   picks: [Few; 3],
 ) {
-  var source = Plan("Generated", doodle.cycle, 3)
+  var source = plan_of(doodle.grid(), 1)
   source.switch_cost = cost
   for id, need in needs {
     source.put_program(Program {
@@ -84,10 +84,6 @@ test "the longest delay is the one that playing every start finds" (
       budget: need.extra_budget + 1,
       offset: need.offset % need.period,
     })
-  }
-
-  for window in windows_of(doodle.grid(), 0) {
-    source.paint(window.core, window.span, window.program)
   }
 
   // The chain is made of programs that run, if there are any, or it would nearly always be blocked.

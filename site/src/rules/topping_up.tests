@@ -1,18 +1,7 @@
-import ./sketches { Doodle, Few, Short, grid_of, sketch_of }
-import ./windows { windows_of }
-
-fn plan_of(drawn: Grid, period: Int, budget: Int, offset: Int = 0) -> Plan {
-  var made = Plan("Test", drawn.cycle, drawn.core_count())
-  for id in 0..3 {
-    made.put_program(Program { id, name: "{id}", period, budget, offset })
-  }
-
-  for window in windows_of(drawn, 0) { made.paint(window.core, window.span, window.program) }
-  made
-}
+import ./sketches { Doodle, Few, Short, grid_of, plan_of, sketch_of }
 
 fn topped(cores: [Str], period: Int, budget: Int, offset: Int = 0) -> Text? {
-  before = plan_of(grid_of(cores), period, budget, offset)
+  before = plan_of(grid_of(cores), period, budget: budget, offset: offset)
   topped_up(before, before.programs[0]).map(after => sketch_of(after.grid).join(" "))
 }
 
@@ -30,7 +19,7 @@ test "it gives the budget, paints only idle ticks, and makes no clash" (
   extra: Few,
   cost: Few,
 ) {
-  var before = plan_of(doodle.grid(), period, extra + 1, offset % period)
+  var before = plan_of(doodle.grid(), period, budget: extra + 1, offset: offset % period)
   before.switch_cost = cost
   program = before.programs[0]
   after = topped_up(before, program) else return
@@ -53,7 +42,7 @@ test "an empty computer has room for any budget that fits its period" (
   cost: Few,
   more_cores: Few,
 ) {
-  var empty = plan_of(Grid(cycle, 1 + more_cores), period, budget, offset % period)
+  var empty = plan_of(Grid(cycle, 1 + more_cores), period, budget: budget, offset: offset % period)
   empty.switch_cost = cost
   expect (topped_up(empty, empty.programs[0]) is none) == (budget > period)
 }
