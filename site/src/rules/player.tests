@@ -1,5 +1,8 @@
-// Plays the computer a tick at a time, sharing no code with the rules. Where they follow one change
-// from run to run, this has each program hand on the newest sensor reading that it has seen.
+// Plays the computer a tick at a time. The rules and follower.tests both follow one change from run
+// to run, and could share a mistake in that idea. Here each program hands on the newest sensor
+// reading that it has seen, which finds every start's delay in one pass, even in the largest plan.
+//
+// It shares no code with either of them, and mustn't.
 import ./plan { Plan, Program }
 
 // Whether the program works in each tick. It starts early, since the first cycle follows another.

@@ -1,4 +1,5 @@
 import ./examples
+import ./follower { delay_of_one_change, first_write }
 import ./player { played_delays, played_grants, played_pass }
 import ./random_plans { random_plan }
 import ./sketches { Doodle, Few, grid_of, plan_of }
@@ -36,39 +37,7 @@ test "a chain passes at its limit, but not a tick over it, or with a program tha
 type Brief = Int where 1 <= it <= 6
 data Needs { period: Brief, extra_budget: Few, offset: Brief }
 
-// Plays the computer a tick at a time, sharing no code with the rules. It returns when the program
-// first writes what was ready at `ready`, or none if it never does.
-fn play(source: Plan, program: Program, ready: Int) -> Int? {
-  cycle = source.grid.cycle
-  var held_for = List.filled(source.grid.cores.size, 0), progress = 0, has_data = false
-
-  // It starts early, since the first cycle follows another.
-  for now in -9..ready + 2 * cycle * program.period {
-    for core, owners in source.grid.cores {
-      held_for[core] = if owners[now.floor_mod(cycle)] == program.id {
-        held_for[core] + 1
-      } else {
-        0
-      }
-    }
-
-    if (now - program.offset) % program.period == 0 { progress = 0 }
-    if held_for.all(ticks => ticks <= source.switch_cost) { continue }
-    if progress == 0 { has_data = now >= ready }
-    progress += 1
-    if has_data and progress == program.budget { return now + 1 }
-  }
-
-  none
-}
-
-fn played_delay(source: Plan, start: Int) -> Int? {
-  var ready = start + 1
-  for id in source.chains[0].steps { ready = try play(source, source.programs[id], ready) }
-  ready - start
-}
-
-test "the longest delay is the one that playing every start finds" (
+test "the longest delay is the one that following every start finds" (
   doodle: Doodle,
   cost: Few,
   needs: [Needs; 3],
@@ -87,7 +56,7 @@ test "the longest delay is the one that playing every start finds" (
   }
 
   // The chain is made of programs that run, if there are any, or it would nearly always be blocked.
-  running = source.programs.filter(program => play(source, program, 0) is not none)
+  running = source.programs.filter(program => first_write(source, program, 0) is not none)
   choices = if running.is_empty() { source.programs } else { running }
   source.add_chain(Chain {
     name: "Chain",
@@ -97,9 +66,11 @@ test "the longest delay is the one that playing every start finds" (
 
   match Review.of(source).chains[0].delay {
     :found(worst) => {
-      played =
-        List.filled_by(worst.repeat + 20, start => played_delay(source, start) else panic("lost"))
-      expect played.max() == worst.delay and played.find(worst.delay) == worst.start
+      delays = List.filled_by(
+        worst.repeat + 20,
+        start => delay_of_one_change(source, start) else panic("lost"),
+      )
+      expect delays.max() == worst.delay and delays.find(worst.delay) == worst.start
     }
     other => { expect other is :blocked(_) and running.is_empty() }
   }
