@@ -172,11 +172,11 @@ the views in site/src/views. These are proved for every plan, given the answers 
   changes (plan.stet). Every chain keeps its steps, its delay and its verdict (proofs/review.stet).
   Which chains a refusal names is only tested.
 - **Limits.** Each kind of number is accepted over just the range that a plan allows, and a start or a
-  length over just the range that fits the cycle (entries.stet).
+  length over just the range that fits the cycle (quantities.stet).
 - **Times.** A time never becomes a smaller budget or switch, a larger limit, or another period or
   offset. It's changed by less than a tick (times.stet), and has the same limits as the ticks that it
   becomes. An exact time gives the same number as typing its ticks, and one that was rounded always
-  comes with a notice (entries.stet). This is the arithmetic alone. The fields are only tested, as
+  comes with a notice (quantities.stet). This is the arithmetic alone. The fields are only tested, as
   listed below. So is that only a period or an offset is refused for being inexact, and that a cycle, a
   start and a length go to the nearest tick.
 - **Paint the missing ticks.** If it finds a way, that gives the whole budget, uses only idle ticks and

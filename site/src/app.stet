@@ -5,8 +5,8 @@ import ./state/document
 import ./state/files
 import ./state/form
 import ./state/painting
+import ./state/pending_typing
 import ./state/pressing
-import ./state/typing
 import ./views/chains { Chains }
 import ./views/help { Help }
 import ./views/place_form { PlaceForm }
@@ -47,6 +47,6 @@ view Page() {
 }
 
 fn watch_input() {
-  typing.watch()
+  pending_typing.watch()
   pressing.watch()
 }

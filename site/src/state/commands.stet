@@ -3,7 +3,7 @@ import widgets/shortcuts { Command }
 import ../rules/strokes { Tool }
 import ./document
 import ./painting
-import ./typing
+import ./pending_typing
 
 pub type Action = undo | redo | pick(Tool) | help
 
@@ -36,7 +36,7 @@ pub live available = {
 pub fn press(event: KeyEvent) {
   // A field's own Undo puts back its text, but not what entering that text did to the plan.
   keys = shortcuts.keys_of(event)
-  is_for_plan = (keys == undo_keys or keys == redo_keys) and not typing.is_pending()
+  is_for_plan = (keys == undo_keys or keys == redo_keys) and not pending_typing.exists()
   key = KeyEvent { ..event, in_text_field: event.in_text_field and not is_for_plan }
   if @listener.press(key, @available) is some(chosen) { run(chosen) }
 }

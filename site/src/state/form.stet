@@ -1,13 +1,13 @@
 // The form that places, edits and removes windows by number.
-import ../rules/entries { Entry, Quantity }
 import ../rules/grid { ProgramId, Span }
 import ../rules/placing { Placement, Refusal, free, is_in_every_period }
 import ../rules/plan { Microseconds, Plan }
+import ../rules/quantities { Entry, Quantity }
 import ../rules/strokes { Cell, window_at }
 import ../rules/windows { Window }
 import ../rules/words
 import ./document
-import ./entering
+import ./fields
 import ./painting
 
 // There's no length until one is typed.
@@ -72,7 +72,7 @@ pub fn place(entered: Entries) {
   var changed = copy form.plan
   match placement.apply(edit changed, replaced: form.edited) {
     some(refusal) => @refusals.push(reason(refusal, placement, form.plan))
-    none => if finish(changed) { entering.tell_rounding([start, length]) }
+    none => if finish(changed) { fields.tell_rounding([start, length]) }
   }
 }
 
@@ -96,7 +96,7 @@ fn current() -> Form? {
 }
 
 fn read(typed: Str, quantity: Quantity, tick_length: Microseconds) -> Entry? {
-  entering.read(typed, quantity, tick_length) catch refused {
+  fields.read(typed, quantity, tick_length) catch refused {
     @refusals.push(refused.reason)
     return none
   }

@@ -1,7 +1,7 @@
 // Keeps a press to what it was aimed at.
 import browser
 import ./painting
-import ./typing
+import ./pending_typing
 
 // A double click on one of these counts once, even if it's still there for the second half.
 const single_use = "dialog button, [role=menuitem], [data-removes]"
@@ -44,7 +44,7 @@ fn on_mousedown(event: MouseEvent) {
 
   if @is_dropped { return drop(event) }
   @last_click = none
-  @owed_focus = if typing.is_pending() { event.target_element?.closest("button") } else { none }
+  @owed_focus = if pending_typing.exists() { event.target_element?.closest("button") } else { none }
   if @owed_focus is not none { event.prevent_default() }
 }
 

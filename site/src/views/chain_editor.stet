@@ -6,7 +6,7 @@ import ../rules/grid { ProgramId }
 import ../rules/plan { Chain, max_steps }
 import ../state/chaining
 import ../state/document
-import ../state/entering
+import ../state/fields
 
 pub view ChainEditor(chain: Chain) {
   <div class="fields">
@@ -15,7 +15,7 @@ pub view ChainEditor(chain: Chain) {
       <input
         id="chain-name"
         value="{chain.name}"
-        on.change={entering.name(value, chaining.rename)}
+        on.change={fields.enter_name(value, chaining.rename)}
       />
     </label>
     <label class="limit">
@@ -23,7 +23,11 @@ pub view ChainEditor(chain: Chain) {
       <input
         autocorrect="off"
         value="{chain.limit}"
-        on.change={entering.number(value, :limit, limit => chaining.change(it => it.limit = limit))}
+        on.change={fields.enter_number(
+          value,
+          :limit,
+          limit => chaining.change(it => it.limit = limit),
+        )}
       />
     </label>
     <button class="ghost end" data-removes="" on.click={chaining.remove()}>

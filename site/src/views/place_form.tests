@@ -1,7 +1,9 @@
 import json
 import test_tabs { BrowserTab, css, open_tab, role, wait }
 import ../rules/examples
-import ./driving { delays, enter, idle, kept, notices, problems, save_elsewhere, start_afresh, tried }
+import ./driving {
+  delays, enter, idle, kept, notices, problems, save_elsewhere, start_afresh, tried,
+}
 
 with test_tabs
 

@@ -2,7 +2,7 @@
 import icons { Icon }
 import ../rules/findings { Subject }
 import ../state/chaining
-import ../state/editing
+import ../state/changes
 import ../state/shown
 
 pub view Problems() {
@@ -32,7 +32,7 @@ pub view Problems() {
 
 view Remedy(subject: Subject) {
   if subject is :budget(id) {
-    <button class="link" on.click={editing.top_up(shown.plan.program(id))}>
+    <button class="link" on.click={changes.top_up(shown.plan.program(id))}>
       "Paint the missing ticks"
     </button>
   } else if subject is :chain(index) {

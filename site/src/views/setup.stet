@@ -1,9 +1,9 @@
 // The fields for the computer and its programs.
 import icons { Icon }
 import ../rules/plan { Program }
+import ../state/changes
 import ../state/document
-import ../state/editing
-import ../state/entering
+import ../state/fields
 
 pub view Computer() {
   live grid = document.saved.grid
@@ -16,10 +16,10 @@ pub view Computer() {
         <input
           autocorrect="off"
           value="{@grid.cycle}"
-          on.change={entering.number(
+          on.change={fields.enter_number(
             value,
             :cycle,
-            cycle => editing.resize(cycle, @grid.cores.size),
+            cycle => changes.resize(cycle, @grid.cores.size),
           )}
         />
       </label>
@@ -28,7 +28,7 @@ pub view Computer() {
         <input
           inputmode="numeric"
           value="{document.saved.tick_length}"
-          on.change={entering.number(
+          on.change={fields.enter_number(
             value,
             :tick_length,
             length => document.change(it => it.tick_length = length),
@@ -40,7 +40,11 @@ pub view Computer() {
         <input
           inputmode="numeric"
           value="{@grid.core_count()}"
-          on.change={entering.number(value, :cores, count => editing.resize(@grid.cycle, count))}
+          on.change={fields.enter_number(
+            value,
+            :cores,
+            count => changes.resize(@grid.cycle, count),
+          )}
         />
       </label>
       <label>
@@ -48,7 +52,7 @@ pub view Computer() {
         <input
           autocorrect="off"
           value="{document.saved.switch_cost}"
-          on.change={entering.number(
+          on.change={fields.enter_number(
             value,
             :switch_cost,
             cost => document.change(it => it.switch_cost = cost),
@@ -78,7 +82,7 @@ pub view Programs() {
         for program in document.saved.programs { <ProgramFields program={program}/> }
       </div>
     }
-    <button disabled={document.saved.free_id() is none} on.click={editing.add_program()}>
+    <button disabled={document.saved.free_id() is none} on.click={changes.add_program()}>
       <Icon name={icons.plus}/>"Add a program"
     </button>
   </section>
@@ -91,25 +95,25 @@ view ProgramFields(program: Program) {
       id="program-name-{program.id}"
       aria-label="Name of {program.name}"
       value="{program.name}"
-      on.change={entering.name(value, name => editing.rename_program(program, name))}
+      on.change={fields.enter_name(value, name => changes.rename_program(program, name))}
     />
     <input
       autocorrect="off"
       aria-label="Period of {program.name}"
       value="{program.period}"
-      on.change={entering.number(value, :period, period => editing.set_period(program, period))}
+      on.change={fields.enter_number(value, :period, period => changes.set_period(program, period))}
     />
     <input
       autocorrect="off"
       aria-label="Budget of {program.name}"
       value="{program.budget}"
-      on.change={entering.number(value, :budget, budget => put(Program { ..program, budget }))}
+      on.change={fields.enter_number(value, :budget, budget => put(Program { ..program, budget }))}
     />
     <input
       autocorrect="off"
       aria-label="Offset of {program.name}"
       value="{program.offset}"
-      on.change={entering.number(value, :offset(program.period), offset => put(Program {
+      on.change={fields.enter_number(value, :offset(program.period), offset => put(Program {
         ..program,
         offset,
       }))}
@@ -118,7 +122,7 @@ view ProgramFields(program: Program) {
       class="ghost icon small"
       aria-label="Remove {program.name}"
       data-removes=""
-      on.click={editing.remove_program(program)}
+      on.click={changes.remove_program(program)}
     >
       <Icon name={icons.x}/>
     </button>

@@ -2,7 +2,7 @@
 import icons { Icon }
 import ../state/commands
 import ../state/document
-import ../state/entering
+import ../state/fields
 import ../state/shown
 import ./plan_buttons { PlanButtons }
 
@@ -12,7 +12,7 @@ pub view TopBar() {
     <input
       aria-label="Title"
       value="{document.saved.title}"
-      on.change={entering.name(
+      on.change={fields.enter_name(
         value,
         title => document.change(it => it.title = copy title),
         noun: "title",

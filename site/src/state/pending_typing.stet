@@ -11,7 +11,7 @@ data Draft { field: HTMLInputElement, texts: List<Text> }
 var draft: Draft? = none
 
 // A field that's removed, as by another tab's change, may go without a word.
-pub fn is_pending() -> Bool { @draft is some(held) and held.field.is_connected }
+pub fn exists() -> Bool { @draft is some(held) and held.field.is_connected }
 
 pub fn watch() {
   window.on_beforeinput(event => before_edit(event))

@@ -2,12 +2,12 @@
 // Name would refuse the text by itself, but only with "This isn't valid.", so they're given Text.
 import browser
 import widgets/toasts
-import ../rules/entries { Entry, Quantity }
 import ../rules/plan { Microseconds, Name, max_letters }
+import ../rules/quantities { Entry, Quantity }
 import ./document
 
 // `accept` returns false if it refuses the number, and then it says why.
-pub fn number(typed: Str, quantity: Quantity, accept: fn(Int) -> Bool) {
+pub fn enter_number(typed: Str, quantity: Quantity, accept: fn(Int) -> Bool) {
   entry = read(typed, quantity, document.saved.tick_length) catch refused {
     return refuse(refused.reason)
   }
@@ -24,7 +24,7 @@ pub fn tell_rounding(accepted: [Entry]) {
   if not roundings.is_empty() { toasts.show(roundings.join(" "), duration: 10s) }
 }
 
-pub fn name(typed: Str, accept: fn(Name), noun: Str = "name") {
+pub fn enter_name(typed: Str, accept: fn(Name), noun: Str = "name") {
   match Name.of(typed) {
     some(entered) => accept(entered)
     none => refuse("A {noun} has 1 to {max_letters} letters.")

@@ -1,7 +1,9 @@
 import json
 import test_tabs { BrowserTab, css, open_blank_tab, open_tab, role }
 import ../rules/examples
-import ../views/driving { delays, enter, kept, notices, periods, problems, save_elsewhere, stale_notice, tried }
+import ../views/driving {
+  delays, enter, kept, notices, periods, problems, save_elsewhere, stale_notice, tried,
+}
 import ../views/field_list { NumberField, name_fields, tick_fields }
 
 with test_tabs
