@@ -28,9 +28,9 @@ test "the lowest tick that's in the way is named, though it's the last to be pai
   expect placed(["c...b..."], 3, 2, period: 4) == ("c...b...", :taken(0, 2))
 }
 
-data Entry { program: Few, core: Few, start: Short, length: Short, in_every_period: Bool }
+data Attempt { program: Few, core: Few, start: Short, length: Short, in_every_period: Bool }
 
-fn Entry.in_cycle(self, cycle: Int) -> Placement {
+fn Attempt.in_cycle(self, cycle: Int) -> Placement {
   span = Span { start: @start % cycle, length: min(@length, cycle) }
   Placement { program: @program, core: @core, span, in_every_period: @in_every_period }
 }
@@ -56,10 +56,10 @@ fn model(edit cores: List<List<ProgramId?>>, it: Placement, period: Int) -> Refu
   none
 }
 
-test "placing does what painting a tick at a time would" (doodle: Doodle, entry: Entry) {
+test "placing does what painting a tick at a time would" (doodle: Doodle, attempt: Attempt) {
   for period in 1..=13 {
     var edited = offset_plan(doodle.grid(), period), expected = copy edited.grid.cores
-    placement = entry.in_cycle(doodle.cycle)
+    placement = attempt.in_cycle(doodle.cycle)
     expect placement.apply(edit edited) == model(edit expected, placement, period)
     expect edited.grid.cores == expected
   }
@@ -107,7 +107,7 @@ fn starts_at(owners: [ProgramId?], like: Window, start: Int) -> Bool {
 
 test "editing frees the window and its repeats and then places, or else does nothing" (
   doodle: Doodle,
-  entry: Entry,
+  attempt: Attempt,
   is_regular: Bool,
 ) {
   set_time_limit(120s)
@@ -116,7 +116,7 @@ test "editing frees the window and its repeats and then places, or else does not
 
     // A doodle seldom has repeats of its own.
     if is_regular {
-      regular = Entry { ..entry, start: 1, length: 1 + period / 3, in_every_period: true }
+      regular = Attempt { ..attempt, start: 1, length: 1 + period / 3, in_every_period: true }
       _ = regular.in_cycle(doodle.cycle).apply(edit before)
     }
 
@@ -131,15 +131,15 @@ test "editing frees the window and its repeats and then places, or else does not
         == (doodle.cycle % period == 0
           and period < doodle.cycle
           and starts.size == doodle.cycle / period)
-      for start in starts.filter(it => entry.in_every_period or it == window.span.start) {
+      for start in starts.filter(it => attempt.in_every_period or it == window.span.start) {
         for step in 0..window.span.length {
           expected[window.core][(start + step) % doodle.cycle] = none
         }
       }
 
-      free(edit removed, window, entry.in_every_period)
+      free(edit removed, window, attempt.in_every_period)
       expect removed.grid.cores == expected
-      placement = Placement { ..entry.in_cycle(doodle.cycle), program: window.program }
+      placement = Placement { ..attempt.in_cycle(doodle.cycle), program: window.program }
       refusal = placement.apply(edit edited, replaced: window)
       expect refusal == model(edit expected, placement, period)
       expect if refusal is none { edited.grid.cores == expected } else { edited == before }

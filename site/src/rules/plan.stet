@@ -105,7 +105,7 @@ pub fn Plan.paint(edit self, core: Int, span: Span, owner: ProgramId?) {
   @grid.paint(core, span, owner)
 }
 
-pub fn Plan.is_name_taken(self, name: Str, except: ProgramId) -> Bool {
+pub fn Plan.is_program_name_taken(self, name: Str, except: ProgramId) -> Bool {
   @programs.any(it => it.id != except and is_same_name(it.name, name))
 }
 
@@ -121,7 +121,7 @@ pub fn Plan.free_id(self) -> ProgramId? {
 // Replaces the program that has this one's id, or adds it if there's none.
 // allow(slow-guard): There are at most 12 names to compare.
 pub fn Plan.put_program(edit self, program: Program) {
-  require not @is_name_taken(program.name, program.id)
+  require not @is_program_name_taken(program.name, program.id)
   claim @grid == old @grid and @chains == old @chains
   claim every it: Program {
     @programs.has(it) == if it.id == program.id { it == program } else { (old @programs).has(it) }

@@ -15,7 +15,8 @@ test "a chain that visits a program twice is named once" {
 
 test "a name is taken whatever its case, but not by its own program" {
   example = examples.fly_by_wire()
-  expect example.is_name_taken("SERVOS", 0) and not example.is_name_taken("SERVOS", 2)
+  expect example.is_program_name_taken("SERVOS", 0)
+    and not example.is_program_name_taken("SERVOS", 2)
 }
 
 test "a plan reads back from JSON, unless it has been damaged" {

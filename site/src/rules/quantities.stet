@@ -19,18 +19,33 @@ pub type Quantity =
   | start(cycle: Cycle)
   | length(cycle: Cycle)
 
-// What a quantity's field is called, and the least and the greatest that it takes.
-table terms(quantity: Quantity) -> (Str, Int, Int) {
-  :cycle          => ("Ticks in a cycle", 1, max_cycle)
-  :tick_length    => ("Tick, in µs", 1, 1_000_000)
-  :cores          => ("Cores", 1, max_cores)
-  :switch_cost    => ("Ticks to switch", 0, 50)
-  :period         => ("Period", 1, 1000)
-  :budget         => ("Budget", 1, 1000)
-  :offset(period) => ("Offset", 0, period - 1)
-  :limit          => ("Limit, in ticks", 1, 100_000)
-  :start(cycle)   => ("Start", 0, cycle - 1)
-  :length(cycle)  => ("Length", 1, cycle)
+// What a notice calls the quantity.
+table label_of(quantity: Quantity) -> Str {
+  :cycle       => "Ticks in a cycle"
+  :tick_length => "Tick, in µs"
+  :cores       => "Cores"
+  :switch_cost => "Ticks to switch"
+  :period      => "Period"
+  :budget      => "Budget"
+  :offset(_)   => "Offset"
+  :limit       => "Limit, in ticks"
+  :start(_)    => "Start"
+  :length(_)   => "Length"
+}
+
+data Bounds { least: Int, greatest: Int }
+
+table bounds_of(quantity: Quantity) -> Bounds {
+  :cycle          => Bounds { least: 1, greatest: max_cycle }
+  :tick_length    => Bounds { least: 1, greatest: 1_000_000 }
+  :cores          => Bounds { least: 1, greatest: max_cores }
+  :switch_cost    => Bounds { least: 0, greatest: 50 }
+  :period         => Bounds { least: 1, greatest: 1000 }
+  :budget         => Bounds { least: 1, greatest: 1000 }
+  :offset(period) => Bounds { least: 0, greatest: period - 1 }
+  :limit          => Bounds { least: 1, greatest: 100_000 }
+  :start(cycle)   => Bounds { least: 0, greatest: cycle - 1 }
+  :length(cycle)  => Bounds { least: 1, greatest: cycle }
 }
 
 // What's done with a time that isn't a whole number of ticks. It mustn't make a check easier to
@@ -42,9 +57,9 @@ table rounding_of(quantity: Quantity) -> Rounding {
   else                    => :nearest
 }
 
-fn Quantity.range(self) -> Text {
-  (label, least, greatest) = terms(self)
-  "“{label}” takes a whole number from {least} to {greatest}"
+fn Quantity.describe_bounds(self) -> Text {
+  Bounds { least, greatest } = bounds_of(self)
+  "“{label_of(self)}” takes a whole number from {least} to {greatest}"
 }
 
 fn Quantity.allows(self, number: Int) -> Bool {
@@ -62,14 +77,14 @@ fn Quantity.allows(self, number: Int) -> Bool {
     :length(cycle) => Cycle.of(number) is not none and number <= cycle
   }
 
-  (_, least, greatest) = terms(self)
+  Bounds { least, greatest } = bounds_of(self)
   least <= number <= greatest
 }
 
 fn Quantity.is_in_ticks(self) -> Bool { self is not (:tick_length | :cores) }
 
 // `rounding` is what to say of a time that wasn't exact, once its ticks have been put to use.
-pub data Entry { number: Int, rounding: Text? = none }
+pub data Accepted { number: Int, rounding: Text? = none }
 pub data Refused { reason: Text }
 
 pub fn Quantity.read(
@@ -77,28 +92,31 @@ pub fn Quantity.read(
   typed: Str,
   tick_length: Microseconds,
   has_decimal_comma: Bool,
-) -> Entry {
+) -> Accepted {
   claim if succeeds { @allows(result.number) }
 
   plain = in_plain_digits(typed)
   if not has_unit(plain) { return @of_number(whole_number(typed, has_decimal_comma)) }
-  if not @is_in_ticks() { fail Refused { reason: "{@range()}, and not a time." } }
+  if not @is_in_ticks() {
+    fail Refused { reason: "{@describe_bounds()}, and not a time." }
+  }
+
   micros = read_micros(plain) catch flaw {
-    fail Refused { reason: "{flaw.reason} {@range()}, or a time written like 12.5 ms." }
+    fail Refused { reason: "{flaw.reason} {@describe_bounds()}, or a time written like 12.5 ms." }
   }
 
   @of_time(micros, tick_length, unicode.trim(typed))
 }
 
-fn Quantity.of_number(self, number: Int?) -> Entry {
+fn Quantity.of_number(self, number: Int?) -> Accepted {
   claim succeeds == (number is some(whole) and @allows(whole))
   claim if succeeds { result.number == number and result.rounding is none }
 
-  if number is some(whole) and @allows(whole) { return Entry { number: whole } }
-  fail Refused { reason: "{@range()}." }
+  if number is some(whole) and @allows(whole) { return Accepted { number: whole } }
+  fail Refused { reason: "{@describe_bounds()}." }
 }
 
-fn Quantity.of_time(self, micros: Micros, tick_length: Microseconds, typed: Str) -> Entry {
+fn Quantity.of_time(self, micros: Micros, tick_length: Microseconds, typed: Str) -> Accepted {
   spec rounded = rounding_of(self).ticks(micros, tick_length)
   claim succeeds == (rounded is some(count) and @allows(count))
   claim if succeeds { result.number == rounded }
@@ -116,7 +134,7 @@ fn Quantity.of_time(self, micros: Micros, tick_length: Microseconds, typed: Str)
   // One that's exactly some ticks is taken just as they would be.
   claim every count: Int {
     if count * tick_length == micros {
-      succeeds == @allows(count) and (fails or result == Entry { number: count })
+      succeeds == @allows(count) and (fails or result == Accepted { number: count })
     }
   }
 
@@ -125,7 +143,7 @@ fn Quantity.of_time(self, micros: Micros, tick_length: Microseconds, typed: Str)
     (result.rounding is none) == (result.number * tick_length == micros)
   }
 
-  (label, _, _) = terms(self)
+  label = label_of(self)
   number = rounding_of(self).ticks(micros, tick_length) else {
     tick = "{tick_length} µs, or {words.milliseconds(1, tick_length)} ms"
     fail Refused {
@@ -136,13 +154,13 @@ fn Quantity.of_time(self, micros: Micros, tick_length: Microseconds, typed: Str)
   (ticks, is_exact) = (words.ticks(number), micros % tick_length == 0)
   if not @allows(number) {
     fail Refused {
-      reason: "{typed} {if is_exact { "is" } else { "rounds to" }} {ticks}. {@range()}.",
+      reason: "{typed} {if is_exact { "is" } else { "rounds to" }} {ticks}. {@describe_bounds()}.",
     }
   }
 
-  if is_exact { return Entry { number } }
+  if is_exact { return Accepted { number } }
   became = "{ticks}, which is {words.milliseconds(number, tick_length)} ms"
-  Entry { number, rounding: "{label}: {typed} became {became}." }
+  Accepted { number, rounding: "{label}: {typed} became {became}." }
 }
 
 // Digits may be those of any script.

@@ -22,17 +22,17 @@ const in_ticks: List<Quantity> = [
 
 // What the entry is, or else why it's refused.
 fn outcome(quantity: Quantity, typed: Str, tick_length: Microseconds = 500) -> Text {
-  entry = quantity.read(typed, tick_length, false) catch refused { return refused.reason }
-  entry.rounding else "{entry.number}"
+  accepted = quantity.read(typed, tick_length, false) catch refused { return refused.reason }
+  accepted.rounding else "{accepted.number}"
 }
 
-fn taken(quantity: Quantity, typed: Str, tick_length: Microseconds) -> Entry? {
+fn taken(quantity: Quantity, typed: Str, tick_length: Microseconds) -> Accepted? {
   quantity.read(typed, tick_length, true) catch _ { return none }
 }
 
 test "an exact time is taken just as its ticks are" (tick_length: Microseconds) {
   quantity = each(in_ticks)
-  (_, least, greatest) = terms(quantity)
+  Bounds { least, greatest } = bounds_of(quantity)
   for count in [0, least, 7, greatest, greatest + 1] {
     time = "{words.milliseconds(count, tick_length)} ms"
     expect taken(quantity, time, tick_length) == taken(quantity, "{count}", tick_length)
@@ -50,8 +50,8 @@ test "a time becomes the ticks that a search finds" (millis: u8, part: u16, leng
       else => counts.min_by(count => ((count * tick_length - micros).abs(), -count))
     }
 
-    entry = taken(quantity, "{millis}.{(part % 1000).zero_pad(3)}ms", tick_length)
-    expect entry?.number
+    accepted = taken(quantity, "{millis}.{(part % 1000).zero_pad(3)}ms", tick_length)
+    expect accepted?.number
       == if found is some(count) and quantity.allows(count) { found } else { none }
   }
 }

@@ -22,7 +22,7 @@ pub fn resize(cycle: Cycle, core_count: CoreCount) -> Bool {
 pub fn add_program() {
   id = document.saved.free_id() else return
   var number = document.saved.programs.size + 1
-  while document.saved.is_name_taken("Program {number}", id) { number += 1 }
+  while document.saved.is_program_name_taken("Program {number}", id) { number += 1 }
   period = document.saved.grid.cycle
   program = Program { id, name: "Program {number}", period, budget: period.ceil_div(20) }
   if not document.change(it => it.put_program(program)) { return }
@@ -31,7 +31,7 @@ pub fn add_program() {
 }
 
 pub fn rename_program(program: Program, name: Name) {
-  if document.saved.is_name_taken(name, program.id) {
+  if document.saved.is_program_name_taken(name, program.id) {
     toasts.show("There's already a program called {name}.")
   } else {
     document.change(it => it.put_program(Program { ..program, name }))

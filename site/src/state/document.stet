@@ -29,7 +29,7 @@ pub var outside_changes = 0
 
 // Makes a change as one step for Undo. Returns false if it's refused, which the person is told.
 pub fn change(make_change: fn(edit Plan)) -> ignorable Bool {
-  if not confirm_current() { return false }
+  if reread_and_warn_if_newer(@revision) { return false }
   var edited = copy @saved
   make_change(edit edited)
   if edited != @saved {
@@ -41,34 +41,31 @@ pub fn change(make_change: fn(edit Plan)) -> ignorable Bool {
 }
 
 pub fn undo_step() {
-  if not confirm_current() { return }
+  if reread_and_warn_if_newer(@revision) { return }
   var edited = copy @saved
   if @history.undo(edit edited) { keep(edited) }
 }
 
 pub fn redo_step() {
-  if not confirm_current() { return }
+  if reread_and_warn_if_newer(@revision) { return }
   var edited = copy @saved
   if @history.redo(edit edited) { keep(edited) }
 }
 
-// A tab that's asleep misses what others save. A change is worked out from the plan on the screen,
-// so making it to a newer one could erase their work.
-pub fn confirm_current() -> Bool { confirm_still(@revision) }
+// A tab that's asleep misses what others save. If this finds such a save, `revision` goes up.
+pub fn reread() { @store.read_again() }
 
-pub fn is_still(seen: Int) -> Bool {
-  @store.read_again()
-  @revision == seen
-}
-
-pub fn confirm_still(seen: Int) -> Bool {
-  if is_still(seen) { return true }
+// A change is worked out from the plan at one revision, so making it to a newer one could erase
+// another tab's work. Returns true if there is a newer one, and the change mustn't be made.
+pub fn reread_and_warn_if_newer(seen_revision: Int) -> Bool {
+  reread()
+  if @revision == seen_revision { return false }
   toasts.show(
     "Another tab had changed this plan, so your change wasn't made. Here's the latest.",
     kind: :warning,
   )
 
-  false
+  true
 }
 
 fn keep(edited: Plan) {

@@ -3,24 +3,24 @@
 import browser
 import widgets/toasts
 import ../rules/plan { Microseconds, Name, max_letters }
-import ../rules/quantities { Entry, Quantity }
+import ../rules/quantities { Accepted, Quantity }
 import ./document
 
 // `accept` returns false if it refuses the number, and then it says why.
 pub fn enter_number(typed: Str, quantity: Quantity, accept: fn(Int) -> Bool) {
-  entry = read(typed, quantity, document.saved.tick_length) catch refused {
+  accepted = read(typed, quantity, document.saved.tick_length) catch refused {
     return refuse(refused.reason)
   }
 
-  if accept(entry.number) { tell_rounding([entry]) }
+  if accept(accepted.number) { tell_rounding([accepted]) }
 }
 
-pub fn read(typed: Str, quantity: Quantity, tick_length: Microseconds) -> Entry {
+pub fn read(typed: Str, quantity: Quantity, tick_length: Microseconds) -> Accepted {
   quantity.read(typed, tick_length, typed.has(',') and is_comma_decimal())
 }
 
-pub fn tell_rounding(accepted: [Entry]) {
-  roundings = accepted.filter_map(entry => entry.rounding)
+pub fn tell_rounding(accepted: [Accepted]) {
+  roundings = accepted.filter_map(it => it.rounding)
   if not roundings.is_empty() { toasts.show(roundings.join(" "), duration: 10s) }
 }
 

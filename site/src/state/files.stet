@@ -48,7 +48,7 @@ pub fn start_from(example: Plan) { offer(Arrival { plan: example }) }
 
 // Undo doesn't outlast a reload, so this asks first unless the present plan can be had again.
 fn offer(arrival: Arrival) {
-  if not document.confirm_current() { return }
+  if document.reread_and_warn_if_newer(document.revision) { return }
   present = document.saved
   if present == arrival.plan or present == @last_filed or examples.is_example(present) {
     open(arrival)
@@ -59,7 +59,7 @@ fn offer(arrival: Arrival) {
 
 pub fn go_on(saves_first: Bool) {
   asked = @question.take() else return
-  if not document.confirm_still(asked.revision) { return }
+  if document.reread_and_warn_if_newer(asked.revision) { return }
   if saves_first { save_plan() }
   open(asked.arrival)
 }

@@ -2,7 +2,7 @@
 import ../rules/grid { ProgramId, Span }
 import ../rules/placing { Placement, Refusal, free, is_in_every_period }
 import ../rules/plan { Microseconds, Plan }
-import ../rules/quantities { Entry, Quantity }
+import ../rules/quantities { Accepted, Quantity }
 import ../rules/strokes { Cell, window_at }
 import ../rules/windows { Window }
 import ../rules/words
@@ -11,7 +11,7 @@ import ./fields
 import ./painting
 
 // There's no length until one is typed.
-pub data Entries {
+pub data FormValues {
   program: ProgramId,
   core: Int = 0,
   start: Text = "0",
@@ -20,24 +20,24 @@ pub data Entries {
 }
 
 // It keeps the plan that it was opened on, since another tab may remove its program or its core.
-pub data Form { plan: Plan, revision: Int, first_entries: Entries, edited: Window? }
+pub data Form { plan: Plan, revision: Int, first_values: FormValues, edited: Window? }
 
 pub var opened: Form? = none
 pub var refusals: List<Text> = []
 
-pub fn Form.length_of(self, entered: Entries) -> Text {
+pub fn Form.length_of(self, entered: FormValues) -> Text {
   suggested = min(@plan.program(entered.program).budget + @plan.switch_cost, @plan.grid.cycle)
   entered.length else "{suggested}"
 }
 
 pub fn open_new() {
   first = document.saved.programs.first() else return
-  open(Entries { program: if painting.tool is :brush(id) { id } else { first.id } })
+  open(FormValues { program: if painting.tool is :brush(id) { id } else { first.id } })
 }
 
 pub fn open_window(cell: Cell) {
   window = window_at(document.saved, cell) else return
-  first_entries = Entries {
+  first_values = FormValues {
     program: window.program,
     core: window.core,
     start: "{window.span.start}",
@@ -45,18 +45,18 @@ pub fn open_window(cell: Cell) {
     in_every_period: is_in_every_period(document.saved, window),
   }
 
-  open(first_entries, edited: window)
+  open(first_values, edited: window)
 }
 
-fn open(first_entries: Entries, edited: Window? = none) {
-  @opened = Form { plan: document.saved, revision: document.revision, first_entries, edited }
+fn open(first_values: FormValues, edited: Window? = none) {
+  @opened = Form { plan: document.saved, revision: document.revision, first_values, edited }
   @refusals = []
 }
 
 pub fn close() { @opened = none }
 
-pub fn place(entered: Entries) {
-  form = current() else return
+pub fn place(entered: FormValues) {
+  form = begin_attempt() else return
   (cycle, tick_length) = (form.plan.grid.cycle, form.plan.tick_length)
   (some(start), some(length)) = (
     read(entered.start, :start(cycle), tick_length),
@@ -77,17 +77,19 @@ pub fn place(entered: Entries) {
 }
 
 pub fn remove(with_repeats: Bool) {
-  form = current() else return
+  form = begin_attempt() else return
   var changed = copy form.plan
   free(edit changed, form.edited else return, with_repeats)
   finish(changed)
 }
 
-// Begins an attempt. The entries were made for one plan, so they're never tried on another.
-fn current() -> Form? {
+// Clears the last attempt's refusals, and refuses this one if the plan has changed. The values were
+// chosen for one plan, so they're never tried on another.
+fn begin_attempt() -> Form? {
   form = copy (try @opened)
   @refusals = []
-  if document.is_still(form.revision) { return form }
+  document.reread()
+  if document.revision == form.revision { return form }
   @refusals.push(
     "The plan has changed since this form was opened, so your change wasn't made. Cancel to see the latest."
   )
@@ -95,7 +97,7 @@ fn current() -> Form? {
   none
 }
 
-fn read(typed: Str, quantity: Quantity, tick_length: Microseconds) -> Entry? {
+fn read(typed: Str, quantity: Quantity, tick_length: Microseconds) -> Accepted? {
   fields.read(typed, quantity, tick_length) catch refused {
     @refusals.push(refused.reason)
     return none

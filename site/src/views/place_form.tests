@@ -11,7 +11,7 @@ fn is_open(tab: BrowserTab) -> Bool { tab.is_visible(role(:dialog)) }
 
 fn refusals(tab: BrowserTab) -> List<Text> { tab.texts(css("dialog [role=alert]")) }
 
-fn entries(tab: BrowserTab) -> (Text, Text, Bool) {
+fn values(tab: BrowserTab) -> (Text, Text, Bool) {
   (tab.value("Start"), tab.value("Length"), tab.is_checked("In every period"))
 }
 
@@ -45,7 +45,7 @@ test "a window is placed in every period, across the end too, as one step for Un
     tab.click(target)
   }
 
-  expect entries(tab) == ("0", "42", false)
+  expect values(tab) == ("0", "42", false)
   tab.type("Start", "100")
   for target in ["In every period", "Place"] { tab.click(target) }
   placed = List.filled_by(8, number => "{100 + 125 * number}+42")
@@ -66,7 +66,7 @@ test "another program's tick refuses it all, a program's own join up, and a clas
   fill(tab, "Displays", 2, "23", "4")
   for target in ["In every period", "Place"] { tab.click(target) }
   expect refusals(tab) == ["Nothing was placed, since Health has tick 26 of core 2."]
-  expect entries(tab) == ("23", "4", true) and kept(tab) is none
+  expect values(tab) == ("23", "4", true) and kept(tab) is none
   tab.type("Length", "3")
   tab.click("Place")
   expect windows(tab, 4) == ["16+10", "46+10"] and tab.is_visible("All checks pass")
@@ -114,7 +114,7 @@ test "a bad number is told its range, and a length over the period is refused" {
   for (start, length, expected) in attempts {
     tab.type("Start", start)
     enter(tab, "Length", length)
-    expect refusals(tab) == expected and entries(tab) == (start, length, true)
+    expect refusals(tab) == expected and values(tab) == (start, length, true)
   }
 
   tab.click("Cancel")
@@ -126,7 +126,7 @@ test "a start and a length may be times, and one notice tells of both" {
   fill(tab, "Displays", 2, "29.8 ms", "1.1 ms")
   tab.click("Place")
   expect refusals(tab) == ["29.8 ms rounds to 60 ticks. “Start” takes a whole number from 0 to 59."]
-  expect entries(tab) == ("29.8 ms", "1.1 ms", false) and notices(tab) == []
+  expect values(tab) == ("29.8 ms", "1.1 ms", false) and notices(tab) == []
   enter(tab, "Start", "26.4 ms")
   expect notices(tab) == [
     "Start: 26.4 ms became 53 ticks, which is 26.5 ms. Length: 1.1 ms became 2 ticks, which is 1 ms.",
@@ -173,7 +173,7 @@ test "Cancel and Escape change nothing, and the form starts afresh" {
   if each(true, false) { tab.click("Cancel") } else { tab.press("escape") }
   expect not is_open(tab) and tab.is_disabled("Undo") and tab.is_focused("Place windows")
   tab.click("Place windows")
-  expect entries(tab) == ("0", "5", false)
+  expect values(tab) == ("0", "5", false)
 }
 
 test "the keys alone can place windows" {
@@ -199,7 +199,7 @@ test "a window is moved or removed with its repeats or alone, each as one step f
   set_time_limit(120s)
   tab = open_tab("/")
   tab.click(servos_33)
-  expect entries(tab) == ("33", "5", true) and tab.is_disabled("Program")
+  expect values(tab) == ("33", "5", true) and tab.is_disabled("Program")
   enter(tab, "Start", "36")
   expect refusals(tab) == ["Nothing was placed, since Air data has tick 0 of core 1."]
   expect windows(tab, 2) == ["13+5", "33+5", "53+5"]
@@ -217,7 +217,7 @@ test "a window is moved or removed with its repeats or alone, each as one step f
 test "the box isn't ticked if a period has no repeat, and ticking it evens them out" {
   tab = open_tab("/")
   tab.click("Edit Displays from tick 16 of core 2")
-  expect entries(tab) == ("16", "9", false)
+  expect values(tab) == ("16", "9", false)
   for target in ["In every period", "Place"] { tab.click(target) }
   expect windows(tab, 4) == ["16+9", "46+9"] and tab.is_visible("All checks pass")
 }
@@ -238,7 +238,7 @@ test "a window across the end can go to another core, and its offset stays" {
   enter(tab, "Cores", "3")
   enter(tab, "Offset of Health", "7")
   tab.click("Edit Health from tick 57 of core 2")
-  expect entries(tab) == ("57", "6", false)
+  expect values(tab) == ("57", "6", false)
   tab.type("Core", "Core 3")
   enter(tab, "Start", "59")
   expect windows(tab, 5) == ["26+7", "59+6"] and idle(tab) == ["6 idle", "13 idle", "54 idle"]
