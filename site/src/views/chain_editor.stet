@@ -23,11 +23,7 @@ pub view ChainEditor(chain: Chain) {
       <input
         autocorrect="off"
         value="{chain.limit}"
-        on.change={fields.enter_number(
-          value,
-          :limit,
-          limit => chaining.change(it => it.limit = limit),
-        )}
+        on.change={fields.enter_number(value, :limit, limit => chaining.set_limit(limit))}
       />
     </label>
     <button class="ghost end" data-removes="" on.click={chaining.remove()}>
@@ -43,9 +39,7 @@ pub view ChainEditor(chain: Chain) {
     >
       view label() { <Icon name={icons.plus}/> "Add a step" }
       for program in document.saved.programs {
-        <menus.MenuItem on.click={chaining.change(it => it.steps.push(program.id))}>
-          {program.name}
-        </menus.MenuItem>
+        <menus.MenuItem on.click={chaining.add_step(program.id)}>{program.name}</menus.MenuItem>
       }
     </menus.Menu>
     <span class="hint">"→ Output"</span>
@@ -69,7 +63,7 @@ view Steps(chain: Chain) {
     items={@steps}
     id={step => (step.program, step.visit)}
     name={step => step.name}
-    on.move={move_step(value.from.index, value.to.index)}
+    on.move={chaining.move_step(value.from.index, value.to.index)}
   >
     view row(step) {
       <span class="step" data-program={step.program}>
@@ -79,18 +73,11 @@ view Steps(chain: Chain) {
           class="ghost icon small"
           aria-label="Remove step {step.index + 1}"
           data-removes=""
-          on.click={chaining.change(it => { _ = it.steps.remove(step.index) })}
+          on.click={chaining.remove_step(step.index)}
         >
           <Icon name={icons.x}/>
         </button>
       </span>
     }
   </Sortable>
-}
-
-fn move_step(from: Int, to: Int) {
-  chaining.change(it => {
-    moved = it.steps.remove(from)
-    it.steps.insert(to, moved)
-  })
 }

@@ -16,11 +16,7 @@ pub view Computer() {
         <input
           autocorrect="off"
           value="{@grid.cycle}"
-          on.change={fields.enter_number(
-            value,
-            :cycle,
-            cycle => changes.resize(cycle, @grid.cores.size),
-          )}
+          on.change={fields.enter_number(value, :cycle, cycle => changes.set_cycle(cycle))}
         />
       </label>
       <label>
@@ -31,7 +27,7 @@ pub view Computer() {
           on.change={fields.enter_number(
             value,
             :tick_length,
-            length => document.change(it => it.tick_length = length),
+            length => changes.set_tick_length(length),
           )}
         />
       </label>
@@ -40,11 +36,7 @@ pub view Computer() {
         <input
           inputmode="numeric"
           value="{@grid.core_count()}"
-          on.change={fields.enter_number(
-            value,
-            :cores,
-            count => changes.resize(@grid.cycle, count),
-          )}
+          on.change={fields.enter_number(value, :cores, count => changes.set_core_count(count))}
         />
       </label>
       <label>
@@ -55,7 +47,7 @@ pub view Computer() {
           on.change={fields.enter_number(
             value,
             :switch_cost,
-            cost => document.change(it => it.switch_cost = cost),
+            cost => changes.set_switch_cost(cost),
           )}
         />
       </label>
@@ -107,16 +99,17 @@ view ProgramFields(program: Program) {
       autocorrect="off"
       aria-label="Budget of {program.name}"
       value="{program.budget}"
-      on.change={fields.enter_number(value, :budget, budget => put(Program { ..program, budget }))}
+      on.change={fields.enter_number(value, :budget, budget => changes.set_budget(program, budget))}
     />
     <input
       autocorrect="off"
       aria-label="Offset of {program.name}"
       value="{program.offset}"
-      on.change={fields.enter_number(value, :offset(program.period), offset => put(Program {
-        ..program,
-        offset,
-      }))}
+      on.change={fields.enter_number(
+        value,
+        :offset(program.period),
+        offset => changes.set_offset(program, offset),
+      )}
     />
     <button
       class="ghost icon small"
@@ -128,5 +121,3 @@ view ProgramFields(program: Program) {
     </button>
   </div>
 }
-
-fn put(program: Program) -> Bool { document.change(it => it.put_program(program)) }

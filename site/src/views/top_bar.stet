@@ -1,5 +1,6 @@
 // The plan's title, its overall verdict, and the buttons that act on all of it.
 import icons { Icon }
+import ../state/changes
 import ../state/commands
 import ../state/document
 import ../state/fields
@@ -12,11 +13,7 @@ pub view TopBar() {
     <input
       aria-label="Title"
       value="{document.saved.title}"
-      on.change={fields.enter_name(
-        value,
-        title => document.change(it => it.title = copy title),
-        noun: "title",
-      )}
+      on.change={fields.enter_name(value, changes.set_title, noun: "title")}
     />
     <Verdict/>
     <div class="buttons">
