@@ -81,7 +81,7 @@ fn Quantity.allows(self, number: Int) -> Bool {
   least <= number <= greatest
 }
 
-fn Quantity.is_in_ticks(self) -> Bool { self is not (:tick_length | :cores) }
+pub fn Quantity.is_in_ticks(self) -> Bool { self is not (:tick_length | :cores) }
 
 // `rounding` is what to say of a time that wasn't exact, once its ticks have been put to use.
 pub data Accepted { number: Int, rounding: Text? = none }

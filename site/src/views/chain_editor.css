@@ -3,7 +3,7 @@
 .fields { align-items: end }
 .route { padding-bottom: 1rem; border-bottom: 1px solid var(--border) }
 .fields label { font-size: 0.8rem }
-.fields input { width: 100%; min-width: 0 }
+.fields :global(input) { width: 100%; min-width: 0 }
 .name { flex: 1 1 8rem; max-width: 15rem }
 .limit { width: 6.5rem }
 

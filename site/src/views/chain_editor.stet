@@ -7,6 +7,7 @@ import ../rules/plan { Chain, max_steps }
 import ../state/chaining
 import ../state/document
 import ../state/fields
+import ./number_input { NumberInput }
 
 pub view ChainEditor(chain: Chain) {
   <div class="fields">
@@ -20,11 +21,7 @@ pub view ChainEditor(chain: Chain) {
     </label>
     <label class="limit">
       "Limit, in ticks"
-      <input
-        autocorrect="off"
-        value="{chain.limit}"
-        on.change={fields.enter_number(value, :limit, limit => chaining.set_limit(limit))}
-      />
+      <NumberInput quantity={:limit} number={chain.limit} accept={chaining.set_limit}/>
     </label>
     <button class="ghost end" data-removes="" on.click={chaining.remove()}>
       "Remove this chain"

@@ -1,6 +1,6 @@
 .settings { display: grid; grid-template-columns: 5fr 6fr 4fr 5fr; align-items: end; gap: 0.4rem }
 .settings label { color: var(--muted-foreground); font-size: 0.8rem; line-height: 1.2 }
-.settings input { font-size: 1rem }
+.settings :global(input) { font-size: 1rem }
 .programs { display: grid; gap: 0.35rem }
 
 .program {
@@ -10,11 +10,11 @@
   gap: 0.3rem;
 }
 
-input { width: 100%; min-width: 0; padding-inline: 0.4rem }
+:is(.settings, .program) :global(input) { width: 100%; min-width: 0; padding-inline: 0.4rem }
 
 /* A time is longer than its ticks, so while one is typed, its field grows over the one before. */
 @supports (field-sizing: content) {
-  .program input + input:focus {
+  .program :global(input + input:focus) {
     field-sizing: content;
     justify-self: end;
     width: auto;

@@ -4,6 +4,7 @@ import ../rules/plan { Program }
 import ../state/changes
 import ../state/document
 import ../state/fields
+import ./number_input { NumberInput }
 
 pub view Computer() {
   live grid = document.saved.grid
@@ -13,42 +14,26 @@ pub view Computer() {
     <div class="settings">
       <label>
         "Ticks in a cycle"
-        <input
-          autocorrect="off"
-          value="{@grid.cycle}"
-          on.change={fields.enter_number(value, :cycle, cycle => changes.set_cycle(cycle))}
-        />
+        <NumberInput quantity={:cycle} number={@grid.cycle} accept={changes.set_cycle}/>
       </label>
       <label>
         "Tick, in µs"
-        <input
-          inputmode="numeric"
-          value="{document.saved.tick_length}"
-          on.change={fields.enter_number(
-            value,
-            :tick_length,
-            length => changes.set_tick_length(length),
-          )}
+        <NumberInput
+          quantity={:tick_length}
+          number={document.saved.tick_length}
+          accept={changes.set_tick_length}
         />
       </label>
       <label>
         "Cores"
-        <input
-          inputmode="numeric"
-          value="{@grid.core_count()}"
-          on.change={fields.enter_number(value, :cores, count => changes.set_core_count(count))}
-        />
+        <NumberInput quantity={:cores} number={@grid.core_count()} accept={changes.set_core_count}/>
       </label>
       <label>
         "Ticks to switch"
-        <input
-          autocorrect="off"
-          value="{document.saved.switch_cost}"
-          on.change={fields.enter_number(
-            value,
-            :switch_cost,
-            cost => changes.set_switch_cost(cost),
-          )}
+        <NumberInput
+          quantity={:switch_cost}
+          number={document.saved.switch_cost}
+          accept={changes.set_switch_cost}
         />
       </label>
     </div>
@@ -89,27 +74,23 @@ view ProgramFields(program: Program) {
       value="{program.name}"
       on.change={fields.enter_name(value, name => changes.rename_program(program, name))}
     />
-    <input
-      autocorrect="off"
+    <NumberInput
       aria-label="Period of {program.name}"
-      value="{program.period}"
-      on.change={fields.enter_number(value, :period, period => changes.set_period(program, period))}
+      quantity={:period}
+      number={program.period}
+      accept={period => changes.set_period(program, period)}
     />
-    <input
-      autocorrect="off"
+    <NumberInput
       aria-label="Budget of {program.name}"
-      value="{program.budget}"
-      on.change={fields.enter_number(value, :budget, budget => changes.set_budget(program, budget))}
+      quantity={:budget}
+      number={program.budget}
+      accept={budget => changes.set_budget(program, budget)}
     />
-    <input
-      autocorrect="off"
+    <NumberInput
       aria-label="Offset of {program.name}"
-      value="{program.offset}"
-      on.change={fields.enter_number(
-        value,
-        :offset(program.period),
-        offset => changes.set_offset(program, offset),
-      )}
+      quantity={:offset(program.period)}
+      number={program.offset}
+      accept={offset => changes.set_offset(program, offset)}
     />
     <button
       class="ghost icon small"
