@@ -24,8 +24,11 @@ pub fn watch() {
 
 fn before_edit(event: InputEvent) {
   field = event.target?.as<HTMLInputElement>() else return
-  is_enter = event.input_type is "insertLineBreak" | "insertParagraph"
-  if is_enter or field.matches("dialog input") { return }
+  if event.input_type is "insertLineBreak" | "insertParagraph" { return }
+
+  // The form's fields aren't the plan's. They keep just what was typed, and nothing's entered until
+  // Place, so there the browser's history is true, and may go back from one field to another.
+  if field.matches("dialog input") { return }
   var texts = texts_of(event)
   is_at_start = texts.first() == field.value and event.input_type == "historyUndo"
   if is_from_history(event) and (texts.is_empty() or is_at_start) { return event.prevent_default() }

@@ -130,3 +130,13 @@ test "typing that went with its field doesn't keep Ctrl+Z from the plan" {
   tab.press_in("Title", "ctrl+z")
   expect idle(tab)[0] == "6 idle"
 }
+
+test "in the form, typing can still be undone after its field has been left" {
+  tab = open_tab("/")
+  tab.click("Place windows")
+  retype(tab, "Start", "18")
+  tab.press("tab")
+  expect tab.value("Start") == "18"
+  for _ in 0..3 { tab.press("ctrl+z") }
+  expect tab.value("Start") == "0"
+}
