@@ -1,12 +1,12 @@
 import widgets/toasts
 import widgets/tooltips
+import ./presses/listeners
 import ./state/commands
 import ./state/document
 import ./state/files
 import ./state/form
 import ./state/painting
 import ./state/pending_typing
-import ./state/pressing
 import ./views/chains { Chains }
 import ./views/help { Help }
 import ./views/place_form { PlaceForm }
@@ -48,5 +48,5 @@ view Page() {
 
 fn watch_input() {
   pending_typing.watch()
-  pressing.watch()
+  listeners.watch()
 }

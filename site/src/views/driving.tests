@@ -1,5 +1,5 @@
 // Steps and questions that the page tests share. They take the cycle to have 60 ticks.
-import test_tabs { BrowserTab, css }
+import test_tabs { BoundingBox, BrowserTab, css }
 
 // The text of the plan that's kept in the browser. There's none before the first change.
 pub fn kept(tab: BrowserTab) -> Text? { tab.stored(:unsent, "plan") }
@@ -54,6 +54,15 @@ pub fn begin_drag(tab: BrowserTab, core: Int, from: Int, to: Int) {
 pub fn drag(tab: BrowserTab, core: Int, from: Int, to: Int) {
   begin_drag(tab, core, from, to)
   tab.pointer_up()
+}
+
+// Touches whatever is now in the middle of the box.
+pub fn tap_at(tab: BrowserTab, box: BoundingBox) {
+  surface = css(if tab.count(css("dialog")) > 0 { "dialog" } else { "html" })
+  whole = tab.bounding_box(surface)
+  (x, y) = (box.x + box.width / 2.0 - whole.x, box.y + box.height / 2.0 - whole.y)
+  tab.finger_down(surface, x, y)
+  tab.finger_up()
 }
 
 pub fn idle(tab: BrowserTab) -> List<Text> { tab.texts(css(".idle")) }
