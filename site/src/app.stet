@@ -1,11 +1,11 @@
 import widgets/toasts
 import widgets/tooltips
 import ./presses/listeners
+import ./presses/stroke_aim
 import ./state/commands
 import ./state/document
 import ./state/files
 import ./state/form
-import ./state/painting
 import ./state/pending_typing
 import ./views/chains { Chains }
 import ./views/help { Help }
@@ -18,11 +18,10 @@ import ./views/top_bar { TopBar }
 import ./views/window_table { WindowTable }
 
 view Page() {
-  // With `on.input` here, a stroke that begins while a field is half entered would be lost.
   <div
     class="app"
-    class.held={painting.hold is not none}
-    style.min-height="{painting.hold?.page_height else 0.0}px"
+    class.held={stroke_aim.is_holding}
+    style.min-height="{stroke_aim.least_page_height}px"
     on.mount={watch_input()}
     on.keydown={commands.press(event)}
   >

@@ -7,19 +7,24 @@
 //   Mouse:   pointerdown, mousedown, entry, pointerup, mouseup, click
 //   Finger:  pointerdown, pointerup, mousedown, entry, mouseup, click
 //
-// - double_press.stet knows a second half by its pointerdown or its mousedown. It's dropped from
-//   then on, so it neither begins a stroke nor enters a field.
+// - double_press.stet knows a second half by its pointerdown or its mousedown, and from then on
+//   that press is dropped, up to its click.
 // - button_focus.stet puts off the entry, on a button, from after mousedown to just before the
 //   click's handler.
+// - stroke_aim.stet allows for the entry of a mouse's press on the cores, which Stet makes before
+//   pointerdown is heard. It doesn't if an element around the field has `on.input`, and the entry
+//   then calls off the stroke. So typing is only heard by listeners on the window.
 import browser
 import ./button_focus
 import ./double_press
+import ./stroke_aim
 
 pub fn watch() {
   window.on_pointerdown(event => on_pointerdown(event), capture: true)
   window.on_mousedown(event => on_mousedown(event), capture: true)
   window.on_mouseup(_ => button_focus.give_after_release(), capture: true)
   window.on_click(event => on_click(event), capture: true)
+  window.on_change(event => stroke_aim.note_before_entry(event), capture: true)
   window.on_input(_ => double_press.forget_first_half())
 }
 

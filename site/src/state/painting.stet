@@ -1,16 +1,10 @@
 // The tool, the cursor and the stroke that's under way. A stroke changes the plan only as it ends.
-import page
 import ../rules/plan { is_listed }
 import ../rules/strokes { Cell, Stroke, Tool }
 import ./document
 
-// What keeps the ticks in their places on the screen until a stroke ends, in pixels. A page that
-// got shorter could scroll, and `drift` is how far down the cores went as the press entered a
-// field.
-pub data Hold { page_height: F64, drift: F64 }
-
 // `pointer` is none for a stroke that's made with the keys.
-data Gesture { stroke: Stroke, pointer: Int?, revision: Int, hold: Hold }
+data Gesture { stroke: Stroke, pointer: Int?, revision: Int }
 
 var chosen_tool = Tool.brush(0)
 var last_cursor = Cell { core: 0, tick: 0 }
@@ -26,7 +20,6 @@ pub live cursor = cell_near(@last_cursor.core, @last_cursor.tick)
 // An Undo, or a change in another tab, calls off the stroke.
 live gesture = if @last_gesture?.revision == document.revision { @last_gesture } else { none }
 pub live stroke = @gesture?.stroke
-pub live hold = @gesture?.hold
 
 fn cell_near(core: Int, tick: Int) -> Cell {
   grid = document.saved.grid
@@ -44,18 +37,13 @@ pub fn move_to(core: Int, tick: Int, pointer: Int? = none) {
   }
 }
 
-pub fn begin(core: Int, tick: Int, pointer: Int? = none, drift: F64 = 0.0) {
-  // A second finger is ignored, but a press takes over from the keys.
-  if @gesture?.pointer is some(finger) and finger != pointer { return }
+// Returns false for a second finger, which is ignored. A press does take over from the keys.
+pub fn begin(core: Int, tick: Int, pointer: Int?) -> Bool {
+  if @gesture?.pointer is some(finger) and finger != pointer { return false }
   @last_cursor = cell_near(core, tick)
   begun = Stroke { tool: @tool, from: @cursor, to: @cursor }
-  whole = page.rect("body") else panic("a page has a body")
-  @last_gesture = Gesture {
-    stroke: begun,
-    pointer,
-    revision: document.revision,
-    hold: Hold { page_height: whole.height, drift },
-  }
+  @last_gesture = Gesture { stroke: begun, pointer, revision: document.revision }
+  true
 }
 
 pub fn finish(pointer: Int? = none) {

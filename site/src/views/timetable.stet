@@ -1,8 +1,8 @@
 // The cycle: its cores, and under them each program's periods.
 import icons { Icon }
+import ../presses/stroke_aim
 import ../rules/words
 import ../state/form
-import ../state/painting
 import ../state/shown
 import ./core_lane { Legend }
 import ./easel { Easel, Readout }
@@ -25,7 +25,7 @@ pub view Timetable() {
   var chosen_zoom = 1
   live zoom = min(@chosen_zoom, max_zoom(@cycle))
 
-  <section id="timetable" class="panel" style.top="{-(painting.hold?.drift else 0.0)}px">
+  <section id="timetable" class="panel" style.top="{-stroke_aim.lift}px">
     <header>
       <h2>"Timetable"</h2>
       <p class="hint">
