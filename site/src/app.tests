@@ -1,9 +1,29 @@
 import json
 import test_tabs { css, open_tab }
 import ./rules/examples
-import ./views/driving { enter, open_file, save_elsewhere }
+import ./views/driving { delays, drag, enter, open_file, problems, save_elsewhere }
 
 with test_tabs
+
+test "README.md's first run works as it's shown" {
+  tab = open_tab("/")
+  expect problems(tab) == [
+    "Displays is 2 ticks short in the period from tick 30.",
+    "Altitude to screen can take 84 ticks, which is 4 over its limit.",
+  ]
+  tab.click(css(".toolbox button", text: "Displays"))
+  drag(tab, 2, 53, 54)
+  expect tab.has_text(css("#readout"), "Core 2, tick 54")
+  expect tab.texts(css("#verdict")) == ["All checks pass"] and delays(tab)[1] == "64 / 80"
+  tab.click("Export as CSV")
+  file = tab.downloads()[0]
+  lines = file.text().lines()
+  expect file.body.starts_with("\u{feff}")  // text() leaves this mark out.
+  expect file.name == "Fly-by-wire computer windows.csv" and lines.size == 1 + 15
+  expect lines[0]
+    == "core,program,start,length,switching,working,wraps,start_ms,length_ms,cycle,tick_us,check,plan_check,period,offset"
+  expect lines[14] == "2,Displays,46,9,1,8,no,23,4.5,60,500,Passes,Passes,30,0"
+}
 
 test "the page fits a phone" {
   tab = open_tab("/")
